@@ -1,0 +1,110 @@
+// How a field stores its value in an object's bytes, and how it widens to hold another.
+//
+// A field keeps the low 1, 2, 4 or 8 bytes of a value's word. While it has held one kind of value,
+// the shape knows the kind. Once it has held two, it's mixed, and starts with a byte that gives the
+// kind. Fields are packed with no padding.
+
+import ./values { Encoded, Kind }
+
+pub table Width | bytes: Int | largest_word: u64 {
+  one           | 1          | 0xff
+  two           | 2          | 0xffff
+  four          | 4          | 0xffff_ffff
+  eight         | 8          | 0xffff_ffff_ffff_ffff
+}
+
+// The kind is none if the field is mixed.
+pub data Representation { kind: Kind?, width: Width }
+
+// The bytes that the field takes in each object.
+pub fn Representation.size(self) -> Size { @width.bytes + Int(@kind is none) }
+
+internal fn Representation.holds(self, value: Encoded) -> Bool {
+  (@kind is none or @kind == value.kind) and value.word <= @width.largest_word
+}
+
+internal fn narrowest(value: Encoded) -> Representation {
+  claim result.holds(value)
+  claim every other: Representation {
+    if other.holds(value) { result.size() <= other.size() }
+  }
+
+  Representation { kind: value.kind, width: width_of(value.word) }
+}
+
+// Returns the narrowest representation that holds this value and all that self does.
+internal fn Representation.widened(self, value: Encoded) -> Representation {
+  claim result.holds(value)
+  claim every earlier: Encoded {
+    if @holds(earlier) { result.holds(earlier) }
+  }
+
+  claim every other: Representation {
+    if other.holds(value) and other.covers(self) { other.covers(result) }
+  }
+
+  // Migration relies on this, since it only ever moves a field toward the end of its object.
+  claim if @holds(value) { result == self } else { result.size() > @size() }
+
+  Representation {
+    kind: if @kind == value.kind { @kind } else { none },
+    width: if value.word <= @width.largest_word { @width } else { width_of(value.word) },
+  }
+}
+
+spec fn Representation.covers(self, other: Representation) -> Bool {
+  (@kind is none or @kind == other.kind) and @width.bytes >= other.width.bytes
+}
+
+table width_of(word: u64) -> Width {
+  0..=0xff        => :one
+  0..=0xffff      => :two
+  0..=0xffff_ffff => :four
+  else            => :eight
+}
+
+internal inline fn load(bytes: [u8], at: Size, representation: Representation) -> Encoded {
+  if representation.kind is some(kind) {
+    Encoded { kind, word: load_word(bytes, at, representation.width) }
+  } else {
+    Encoded { kind: Kind.all[bytes[at]], word: load_word(bytes, at + 1, representation.width) }
+  }
+}
+
+internal inline fn store(
+  edit bytes: [u8],
+  at: Size,
+  representation: Representation,
+  value: Encoded,
+) {
+  claim if representation.holds(value) { load(bytes, at, representation) == value }
+  claim every i in 0..bytes.size {
+    if not at <= i < at + representation.size() { bytes[i] == (old bytes)[i] }
+  }
+
+  if representation.kind is none {
+    bytes[at] = u8(Int(value.kind))
+    store_word(edit bytes, at + 1, representation.width, value.word)
+  } else {
+    store_word(edit bytes, at, representation.width, value.word)
+  }
+}
+
+inline fn load_word(bytes: [u8], at: Int, width: Width) -> u64 {
+  match width {
+    :one => bytes[at]
+    :two => bytes.load_le16(at)
+    :four => bytes.load_le32(at)
+    :eight => bytes.load_le64(at)
+  }
+}
+
+// A word that's too large for the width panics, and is never cut short.
+inline fn store_word(edit bytes: [u8], at: Int, width: Width, word: u64) {
+  match width {
+    :one => bytes[at] = u8(word)
+    :two => bytes.store_le16(at, u16(word))
+    :four => bytes.store_le32(at, u32(word))
+    :eight => bytes.store_le64(at, word)
+  }
+}
