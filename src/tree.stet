@@ -3,6 +3,10 @@
 // The root is the shape with no properties, and each other shape adds one field to its parent's. So
 // a shape's id also stands for its last field. A transition depends on the name alone, so there's
 // just one shape for each list of names.
+//
+// Widening a field keeps every shape's id, but changes the layout of the shapes that have the
+// field. Each widening is numbered and logged, so an earlier layout can be worked out from its
+// version, and none has to be stored.
 
 import ./fields { Representation, narrowest }
 import ./values { Encoded, Name, name_at }
@@ -15,6 +19,13 @@ internal const root: ShapeId = 0
 // The root is nobody's child, so its id can mark a missing one.
 const no_child = root
 
+// A layout's version is the number of the latest widening of any of its fields, or 0 for none.
+internal type Version = u32
+
+// Stands in for a shape's version until `settle` has worked out its new layout. All the shapes
+// below an unsettled one are unsettled too.
+const unsettled: Version = 0xffff_ffff
+
 // Where an object keeps a property. The offset is in bytes, from the start of its fields.
 pub data Field { name: Name, offset: u32, representation: Representation }
 
@@ -25,14 +36,22 @@ type Node {
   // A shape and its line of first children are a branch, and share their entries in `members`. Any
   // other child starts a branch, which is known by that child's id.
   branch: ShapeId,
-  first_child: ShapeId = no_child,
+  version: Version,
+  last_widening: Version = 0,
+  newest_child: ShapeId = no_child,
+  next_sibling: ShapeId = no_child,
 }
+
+// What a field was before a widening, and the number of that field's previous one.
+type Widening { before: Representation, previous: Version }
 
 internal type Tree {
   nodes: List<Node>,
   transitions: Map<(ShapeId, Name), ShapeId> = Map(),
   // For a branch and a name, the shape that added that name, on the branch or above it.
   members: Map<(ShapeId, Name), ShapeId> = Map(),
+  // They're numbered from 1. A field has at most four: three of its width, and one to become mixed.
+  widenings: List<Widening> = [],
 }
 
 internal fn Tree.new() -> Tree {
@@ -43,16 +62,20 @@ internal fn Tree.new() -> Tree {
     representation: Representation { kind: :nil, width: :one },
   }
 
-  Tree { nodes: [Node { parent: root, field, field_count: 0, branch: root }] }
+  Tree { nodes: [Node { parent: root, field, field_count: 0, branch: root, version: 0 }] }
 }
 
 internal fn Tree.shape_count(self) -> Size { @nodes.size }
 
 internal fn Tree.field_count(self, shape: ShapeId) -> Size { @nodes[shape].field_count }
 
+// No object has the version that this returns for an unsettled shape.
+internal fn Tree.version(self, shape: ShapeId) -> Version { @nodes[shape].version }
+
+// The field's offset is only right once the shape is settled.
 internal fn Tree.last_field(self, shape: ShapeId) -> Field { @nodes[shape].field }
 
-// The bytes that an object of this shape needs.
+// The bytes that an object of this shape needs, once the shape is settled.
 internal fn Tree.size(self, shape: ShapeId) -> u32 {
   if shape == root { return 0 }
   field = @nodes[shape].field
@@ -74,10 +97,13 @@ internal fn Tree.find(self, shape: ShapeId, name: Name) -> ShapeId? {
   if member <= shape { member } else { none }
 }
 
-// Returns the shape that has one more field, for a name that this one lacks.
+// Returns the settled shape that has one more field, which is wide enough for the value. The name
+// has to be one that this shape lacks.
 internal fn Tree.extend(edit self, shape: ShapeId, name: Name, value: Encoded) -> ShapeId {
-  if @transitions.get((shape, name)) is some(child) { return child }
-  @add_child(shape, name, narrowest(value))
+  child = @transitions.get((shape, name)) else { @add_child(shape, name, narrowest(value)) }
+  @widen(child, value)
+  @settle(child)
+  child
 }
 
 fn Tree.add_child(
@@ -87,17 +113,79 @@ fn Tree.add_child(
   representation: Representation,
 ) -> ShapeId {
   child = u32(@nodes.size)
-  var branch = @nodes[parent].branch
-  if @nodes[parent].first_child == no_child {
-    @nodes[parent].first_child = child
-  } else {
-    branch = child
-    for above in @path(parent) { @members[(branch, @nodes[above].field.name)] = above }
+  var node = Node {
+    parent,
+    field: Field { name, offset: 0, representation },
+    field_count: @nodes[parent].field_count + 1,
+    branch: @nodes[parent].branch,
+    version: unsettled,
+    next_sibling: @nodes[parent].newest_child,
   }
 
-  field = Field { name, offset: @size(parent), representation }
-  @nodes.push(Node { parent, field, field_count: @nodes[parent].field_count + 1, branch })
-  @members[(branch, name)] = child
+  if node.next_sibling != no_child {
+    node.branch = child
+    for above in @path(parent) { @members[(child, @nodes[above].field.name)] = above }
+  }
+
+  @members[(node.branch, name)] = child
   @transitions[(parent, name)] = child
+  @nodes[parent].newest_child = child
+  @nodes.push(node)
   child
+}
+
+// Makes a shape's last field hold this value too. If that changes the field, the shape and all
+// those below it are unsettled, and their objects are outdated.
+internal fn Tree.widen(edit self, shape: ShapeId, value: Encoded) {
+  edit node = @nodes[shape]
+  before = node.field.representation
+  if before.holds(value) { return }
+  if @widenings.size + 1 >= unsettled { out_of_memory() }
+
+  @widenings.push(Widening { before, previous: node.last_widening })
+  node.last_widening = u32(@widenings.size)
+  node.field.representation = before.widened(value)
+  @unsettle(shape)
+}
+
+// It stops at shapes that are already unsettled, so a run of widenings visits each shape once.
+fn Tree.unsettle(edit self, top: ShapeId) {
+  var pending: List<ShapeId> = [top]
+  while pending.pop() is some(shape) {
+    if @nodes[shape].version == unsettled { continue }
+    @nodes[shape].version = unsettled
+    var child = @nodes[shape].newest_child
+    while child != no_child {
+      pending.push(child)
+      child = @nodes[child].next_sibling
+    }
+  }
+}
+
+// Brings the offsets and the version of a shape up to date, along with those of the shapes above
+// it.
+internal fn Tree.settle(edit self, shape: ShapeId) {
+  var pending = List<ShapeId>(), above = shape
+  while @nodes[above].version == unsettled {
+    pending.push(above)
+    above = @nodes[above].parent
+  }
+
+  for below in reverse pending {
+    @nodes[below].field.offset = @size(above)
+    @nodes[below].version = max(@nodes[above].version, @nodes[below].last_widening)
+    above = below
+  }
+}
+
+// Returns how a shape's last field is stored in an object whose layout has this version.
+internal fn Tree.representation_at(self, shape: ShapeId, version: Version) -> Representation {
+  var representation = @nodes[shape].field.representation, number = @nodes[shape].last_widening
+  while number > version {
+    widening = @widenings[number - 1]
+    representation = widening.before
+    number = widening.previous
+  }
+
+  representation
 }

@@ -49,3 +49,33 @@ test "a shape finds its own names, and none from its children or siblings" (
     }
   }
 }
+
+test "widening a field moves the later ones in every shape that has it, and in no other" {
+  var tree = Tree()
+  left = tree.shape_for([(0, 1), (1, 1), (2, 1000)])
+  right = tree.shape_for([(0, 1), (1, 1), (3, 1)])
+  apart = tree.shape_for([(0, 1), (2, 1)])
+  _ = tree.shape_for([(0, 1), (1, 100_000)])
+
+  for shape in [left, right, apart] { tree.settle(shape) }
+  expect tree.offsets(left) == [0, 1, 5] and tree.size(left) == 7 and tree.version(left) == 1
+  expect tree.offsets(right) == [0, 1, 5] and tree.size(right) == 6 and tree.version(right) == 1
+  expect tree.offsets(apart) == [0, 1] and tree.version(apart) == 0
+}
+
+test "every layout that a shape has had can be worked out from its version" (
+  steps: List<(u8, Encoded)>,
+) {
+  var tree = Tree(), history = List<(Version, List<Representation>)>()
+  shape = tree.shape_for([(0, 0), (1, 0), (2, 0)])
+  path = tree.path(shape)
+  for (pick, value) in steps {
+    history.push((tree.version(shape), path.map(member => tree.last_field(member).representation)))
+    tree.widen(path[pick % 3], value)
+    tree.settle(shape)
+  }
+
+  for (version, layout) in history {
+    expect path.map(member => tree.representation_at(member, version)) == layout
+  }
+}
