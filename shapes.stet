@@ -1,10 +1,156 @@
 // Compact layouts for the objects of a scripting language, through shapes that they share.
+//
+// A Heap owns the objects, their shapes and their properties' names. Nothing ties an Object, a Name
+// or a Shape to its heap, so use each only with the heap that it came from.
 
 pub module
 
-import ./src/values
+import ./src/arena { Arena, Block, SizeClass }
+import ./src/fields
+import ./src/tree { ShapeId, Tree, Version, root }
+import ./src/values { Encoded, decode, encode }
 
 pub type Value = values.Value
 pub type Kind = values.Kind
 pub type Name = values.Name
 pub type Object = values.Object
+pub type Field = tree.Field
+pub type Representation = fields.Representation
+pub type Width = fields.Width
+
+pub data Property { name: Name, value: Value }
+
+// Stands for a list of names in order. It stays the same when a field is widened.
+pub type Shape { id: ShapeId }
+
+pub Shape is Equal
+
+// What the heap keeps for each object, besides its fields. A Block's parts are listed one by one,
+// since its padding would make every slot larger.
+type Slot {
+  shape: ShapeId = root,
+  // The version of the shape's layout that the fields are in.
+  version: Version = 0,
+  address: u32 = 0,
+  class: SizeClass = 0,
+}
+
+fn Slot.block(self) -> Block { Block { address: @address, class: @class } }
+
+fn Slot.move_to(edit self, block: Block) {
+  @address = block.address
+  @class = block.class
+}
+
+pub type Heap { names: Map<Text, Name>, slots: List<Slot>, tree: Tree, arena: Arena }
+
+pub fn Heap.new() -> Heap {
+  Heap { names: Map(), slots: [], tree: Tree(), arena: Arena() }
+}
+
+// Returns the one Name for this text. Do it once for each name in a script, and not at each access.
+pub fn Heap.name(edit self, text: Str) -> Name {
+  next = values.name_at(u32.of(@names.size) else out_of_memory())
+  @names.get_or_insert(text, next)
+}
+
+pub fn Heap.text(self, name: Name) -> Str { @names.key_at(name.index) }
+
+// Returns a new object with no properties.
+pub fn Heap.create(edit self) -> Object {
+  index = u32.of(@slots.size) else out_of_memory()
+  @slots.push(Slot {})
+  values.object_at(index, 0)
+}
+
+// Returns a property's value. It edits the heap because an outdated object migrates.
+pub fn Heap.get(edit self, object: Object, name: Name) -> Value? {
+  slot = @touch(object)
+  field = @tree.last_field(try @tree.find(slot.shape, name))
+  decode(@load(slot, field))
+}
+
+// Stores a property's value. A new property goes last, and an existing one keeps its place.
+pub fn Heap.set(edit self, object: Object, name: Name, value: Value) {
+  encoded = encode(value)
+  shape = @touch(object).shape
+  member = @tree.find(shape, name) else return @add(object, name, encoded)
+
+  // If the field has to widen, this object is outdated like any other, and a touch migrates it.
+  @tree.widen(member, encoded)
+  slot = @touch(object)
+  @store(slot, @tree.last_field(member), encoded)
+}
+
+// Returns an object's properties in the order that they were added.
+pub fn Heap.properties(edit self, object: Object) -> List<Property> {
+  slot = @touch(object)
+  @tree.fields(slot.shape)
+    .map(field => Property { name: field.name, value: decode(@load(slot, field)) })
+}
+
+pub fn Heap.shape_of(self, object: Object) -> Shape { Shape { id: @slots[object.index].shape } }
+
+// Returns where and how an object keeps each of its properties.
+pub fn Heap.layout(edit self, object: Object) -> List<Field> {
+  slot = @touch(object)
+  @tree.fields(slot.shape)
+}
+
+// Whether one of the object's fields has been widened since the object was last touched.
+pub fn Heap.is_outdated(self, object: Object) -> Bool {
+  slot = @slots[object.index]
+  slot.version != @tree.version(slot.shape)
+}
+
+// Migrates an object if it's outdated, and returns its slot.
+fn Heap.touch(edit self, object: Object) -> Slot {
+  if @is_outdated(object) { @migrate(object) }
+  @slots[object.index]
+}
+
+// Rewrites an object's fields in its shape's latest layout, however many widenings it has missed.
+fn Heap.migrate(edit self, object: Object) {
+  before = @slots[object.index]
+  @tree.settle(before.shape)
+  @reserve(object, @tree.size(before.shape))
+  start = @slots[object.index].block().start()
+
+  // No field moves toward the start. So going from last to first, none is overwritten before it's
+  // read.
+  var old_offset = @tree.size_at(before.shape, before.version), member = before.shape
+  while member != root {
+    old_representation = @tree.representation_at(member, before.version)
+    old_offset -= old_representation.size()
+    value = fields.load(@arena.bytes, start + old_offset, old_representation)
+    field = @tree.last_field(member)
+    fields.store(edit @arena.bytes, start + field.offset, field.representation, value)
+    member = @tree.parent(member)
+  }
+
+  @slots[object.index].version = @tree.version(before.shape)
+}
+
+// Adds a property that an up-to-date object lacks.
+fn Heap.add(edit self, object: Object, name: Name, value: Encoded) {
+  shape = @tree.extend(@slots[object.index].shape, name, value)
+  @reserve(object, @tree.size(shape))
+  edit slot = @slots[object.index]
+  slot.shape = shape
+  slot.version = @tree.version(shape)
+  @store(@slots[object.index], @tree.last_field(shape), value)
+}
+
+// Moves an object's bytes to a larger block, unless it has this much room already.
+fn Heap.reserve(edit self, object: Object, size: u32) {
+  edit slot = @slots[object.index]
+  if size > slot.block().room() { slot.move_to(@arena.grow(slot.block(), size)) }
+}
+
+inline fn Heap.load(self, slot: Slot, field: Field) -> Encoded {
+  fields.load(@arena.bytes, slot.block().start() + field.offset, field.representation)
+}
+
+inline fn Heap.store(edit self, slot: Slot, field: Field, value: Encoded) {
+  fields.store(edit @arena.bytes, slot.block().start() + field.offset, field.representation, value)
+}

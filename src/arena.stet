@@ -9,21 +9,21 @@ const largest_class = 116
 const no_block: u32 = 0xffff_ffff
 
 // Class 0 has no room, and takes no memory.
-internal type SizeClass = u8 where it <= largest_class
+pub type SizeClass = u8 where it <= largest_class
 
 // The address counts units and not bytes, so that 32 bits reach 16 GiB.
-internal data Block { address: u32 = 0, class: SizeClass = 0 }
+pub data Block { address: u32 = 0, class: SizeClass = 0 }
 
-internal type Arena {
-  internal bytes: List<u8> = [],
+pub type Arena {
+  pub bytes: List<u8> = [],
   // The first vacant block of each class. Each vacant block starts with the address of the next.
   vacant: [u32; largest_class + 1] = [no_block; largest_class + 1],
-  internal readonly vacant_bytes: Size = 0,
+  pub readonly vacant_bytes: Size = 0,
 }
 
-internal fn Block.start(self) -> Size { Int(@address) * unit }
+pub fn Block.start(self) -> Size { Int(@address) * unit }
 
-internal fn Block.room(self) -> Size { room_of(@class) }
+pub fn Block.room(self) -> Size { room_of(@class) }
 
 fn room_of(class: SizeClass) -> Size {
   shift = max(Int(class) - 5, 0) / 4
@@ -40,10 +40,10 @@ fn class_for(size: u32) -> SizeClass {
   u8(4 * shift + ((units - 1) >> shift) + 1)
 }
 
-internal fn Arena.new() -> Arena { Arena {} }
+pub fn Arena.new() -> Arena { Arena {} }
 
 // Returns a block with at least this much room. It may hold what an earlier owner left there.
-internal fn Arena.allocate(edit self, size: u32) -> Block {
+pub fn Arena.allocate(edit self, size: u32) -> Block {
   class = class_for(size)
   if class == 0 { return Block {} }
 
@@ -63,9 +63,19 @@ internal fn Arena.allocate(edit self, size: u32) -> Block {
   block
 }
 
-internal fn Arena.release(edit self, block: Block) {
+pub fn Arena.release(edit self, block: Block) {
   if block.class == 0 { return }
   @bytes.store_le32(block.start(), @vacant[block.class])
   @vacant[block.class] = block.address
   @vacant_bytes += block.room()
+}
+
+// Returns a block with this much room that starts with the same bytes, and releases the old one.
+pub fn Arena.grow(edit self, block: Block, size: u32) -> Block {
+  require size > block.room()
+
+  larger = @allocate(size)
+  @bytes.copy_items(block.start(), larger.start(), block.room())
+  @release(block)
+  larger
 }

@@ -63,7 +63,7 @@ table width_of(word: u64) -> Width {
   else            => :eight
 }
 
-internal inline fn load(bytes: [u8], at: Size, representation: Representation) -> Encoded {
+pub inline fn load(bytes: [u8], at: Size, representation: Representation) -> Encoded {
   if representation.kind is some(kind) {
     Encoded { kind, word: load_word(bytes, at, representation.width) }
   } else {
@@ -71,12 +71,7 @@ internal inline fn load(bytes: [u8], at: Size, representation: Representation) -
   }
 }
 
-internal inline fn store(
-  edit bytes: [u8],
-  at: Size,
-  representation: Representation,
-  value: Encoded,
-) {
+pub inline fn store(edit bytes: [u8], at: Size, representation: Representation, value: Encoded) {
   claim if representation.holds(value) { load(bytes, at, representation) == value }
   claim every i in 0..bytes.size {
     if not at <= i < at + representation.size() { bytes[i] == (old bytes)[i] }

@@ -12,15 +12,15 @@ import ./fields { Representation, narrowest }
 import ./values { Encoded, Name, name_at }
 
 // A shape's id is larger than its parent's.
-internal type ShapeId = u32
+pub type ShapeId = u32
 
-internal const root: ShapeId = 0
+pub const root: ShapeId = 0
 
 // The root is nobody's child, so its id can mark a missing one.
 const no_child = root
 
 // A layout's version is the number of the latest widening of any of its fields, or 0 for none.
-internal type Version = u32
+pub type Version = u32
 
 // Stands in for a shape's version until `settle` has worked out its new layout. All the shapes
 // below an unsettled one are unsettled too.
@@ -45,7 +45,7 @@ type Node {
 // What a field was before a widening, and the number of that field's previous one.
 type Widening { before: Representation, previous: Version }
 
-internal type Tree {
+pub type Tree {
   nodes: List<Node>,
   transitions: Map<(ShapeId, Name), ShapeId> = Map(),
   // For a branch and a name, the shape that added that name, on the branch or above it.
@@ -54,7 +54,7 @@ internal type Tree {
   widenings: List<Widening> = [],
 }
 
-internal fn Tree.new() -> Tree {
+pub fn Tree.new() -> Tree {
   // The root has no field, and nothing reads this one.
   field = Field {
     name: name_at(0),
@@ -65,32 +65,39 @@ internal fn Tree.new() -> Tree {
   Tree { nodes: [Node { parent: root, field, field_count: 0, branch: root, version: 0 }] }
 }
 
-internal fn Tree.shape_count(self) -> Size { @nodes.size }
+pub fn Tree.shape_count(self) -> Size { @nodes.size }
 
-internal fn Tree.field_count(self, shape: ShapeId) -> Size { @nodes[shape].field_count }
+pub fn Tree.parent(self, shape: ShapeId) -> ShapeId { @nodes[shape].parent }
+
+pub fn Tree.field_count(self, shape: ShapeId) -> Size { @nodes[shape].field_count }
 
 // No object has the version that this returns for an unsettled shape.
-internal fn Tree.version(self, shape: ShapeId) -> Version { @nodes[shape].version }
+pub fn Tree.version(self, shape: ShapeId) -> Version { @nodes[shape].version }
 
 // The field's offset is only right once the shape is settled.
-internal fn Tree.last_field(self, shape: ShapeId) -> Field { @nodes[shape].field }
+pub fn Tree.last_field(self, shape: ShapeId) -> Field { @nodes[shape].field }
 
 // The bytes that an object of this shape needs, once the shape is settled.
-internal fn Tree.size(self, shape: ShapeId) -> u32 {
+pub fn Tree.size(self, shape: ShapeId) -> u32 {
   if shape == root { return 0 }
   field = @nodes[shape].field
   u32(field.offset + field.representation.size())
 }
 
 // Returns the shapes that added this one's fields, in the order of those fields.
-internal fn Tree.path(self, shape: ShapeId) -> List<ShapeId> {
+pub fn Tree.path(self, shape: ShapeId) -> List<ShapeId> {
   var path = List.filled(@field_count(shape), shape)
   for i in reverse 1..path.size { path[i - 1] = @nodes[path[i]].parent }
   path
 }
 
+// Returns a settled shape's fields, in order.
+pub fn Tree.fields(self, shape: ShapeId) -> List<Field> {
+  @path(shape).map(member => @last_field(member))
+}
+
 // If the shape has this name, returns the shape that added it.
-internal fn Tree.find(self, shape: ShapeId, name: Name) -> ShapeId? {
+pub fn Tree.find(self, shape: ShapeId, name: Name) -> ShapeId? {
   member = try @members.get((@nodes[shape].branch, name))
 
   // A larger id is further down the branch than the shape is.
@@ -99,7 +106,7 @@ internal fn Tree.find(self, shape: ShapeId, name: Name) -> ShapeId? {
 
 // Returns the settled shape that has one more field, which is wide enough for the value. The name
 // has to be one that this shape lacks.
-internal fn Tree.extend(edit self, shape: ShapeId, name: Name, value: Encoded) -> ShapeId {
+pub fn Tree.extend(edit self, shape: ShapeId, name: Name, value: Encoded) -> ShapeId {
   child = @transitions.get((shape, name)) else { @add_child(shape, name, narrowest(value)) }
   @widen(child, value)
   @settle(child)
@@ -136,7 +143,7 @@ fn Tree.add_child(
 
 // Makes a shape's last field hold this value too. If that changes the field, the shape and all
 // those below it are unsettled, and their objects are outdated.
-internal fn Tree.widen(edit self, shape: ShapeId, value: Encoded) {
+pub fn Tree.widen(edit self, shape: ShapeId, value: Encoded) {
   edit node = @nodes[shape]
   before = node.field.representation
   if before.holds(value) { return }
@@ -164,7 +171,7 @@ fn Tree.unsettle(edit self, top: ShapeId) {
 
 // Brings the offsets and the version of a shape up to date, along with those of the shapes above
 // it.
-internal fn Tree.settle(edit self, shape: ShapeId) {
+pub fn Tree.settle(edit self, shape: ShapeId) {
   var pending = List<ShapeId>(), above = shape
   while @nodes[above].version == unsettled {
     pending.push(above)
@@ -179,7 +186,7 @@ internal fn Tree.settle(edit self, shape: ShapeId) {
 }
 
 // Returns how a shape's last field is stored in an object whose layout has this version.
-internal fn Tree.representation_at(self, shape: ShapeId, version: Version) -> Representation {
+pub fn Tree.representation_at(self, shape: ShapeId, version: Version) -> Representation {
   var representation = @nodes[shape].field.representation, number = @nodes[shape].last_widening
   while number > version {
     widening = @widenings[number - 1]
@@ -188,4 +195,15 @@ internal fn Tree.representation_at(self, shape: ShapeId, version: Version) -> Re
   }
 
   representation
+}
+
+// Returns the bytes that an object uses if its layout has this version.
+pub fn Tree.size_at(self, shape: ShapeId, version: Version) -> Size {
+  var size = 0, member = shape
+  while member != root {
+    size += @representation_at(member, version).size()
+    member = @parent(member)
+  }
+
+  size
 }

@@ -1,0 +1,75 @@
+// Creates an object with integer properties.
+fn Heap.build(edit self, properties: [(Str, Int)]) -> Object {
+  object = @create()
+  for (text, number) in properties { @put(object, text, :int(number)) }
+  object
+}
+
+fn Heap.put(edit self, object: Object, text: Str, value: Value) {
+  name = @name(text)
+  @set(object, name, value)
+}
+
+fn Heap.listing(edit self, object: Object) -> List<(Text, Value)> {
+  properties = @properties(object)
+  properties.map(property => (copy @text(property.name), property.value))
+}
+
+fn Heap.offsets(edit self, object: Object) -> List<u32> {
+  @layout(object).map(field => field.offset)
+}
+
+test "a text has one name" {
+  var heap = Heap()
+  (x, empty) = (heap.name("x"), heap.name(""))
+  expect heap.name("x") == x and x != empty
+  expect heap.text(x) == "x" and heap.text(empty) == ""
+}
+
+test "a property that's nil isn't missing" {
+  var heap = Heap()
+  (object, x) = (heap.create(), heap.name("x"))
+  expect heap.get(object, x) is none
+  heap.set(object, x, :nil)
+  expect heap.get(object, x) == Value.nil
+}
+
+test "objects that are built alike share a shape" {
+  var heap = Heap()
+  first = heap.build([("x", 1), ("y", 2)])
+  second = heap.build([("x", 3), ("y", 4)])
+  reversed = heap.build([("y", 2), ("x", 1)])
+  expect heap.shape_of(first) == heap.shape_of(second)
+  expect heap.shape_of(first) != heap.shape_of(reversed)
+}
+
+test "a wider value outdates other objects, which migrate when they're touched" {
+  var heap = Heap()
+  first = heap.build([("x", 1), ("y", 2)])
+  second = heap.build([("x", 3), ("y", 4)])
+  unrelated = heap.build([("y", 5)])
+  expect heap.offsets(first) == [0, 1]
+
+  heap.put(second, "x", :int(100_000))
+  expect heap.is_outdated(first)
+    and not heap.is_outdated(second)
+    and not heap.is_outdated(unrelated)
+  expect heap.shape_of(first) == heap.shape_of(second)
+
+  y = heap.name("y")
+  expect heap.get(first, y) == Value.int(2) and not heap.is_outdated(first)
+  expect heap.offsets(first) == [0, 4]
+  expect heap.listing(second) == [("x", :int(100_000)), ("y", :int(4))]
+}
+
+test "an object can miss many widenings, and an integer doesn't turn into a float" {
+  var heap = Heap()
+  idle = heap.build([("a", -1), ("b", (1 << 53) + 1), ("c", 3)])
+  busy = heap.build([("a", 0), ("b", 0), ("c", 0)])
+  for value in [Value.int(300), :int(70_000), :float(0.1), :object(idle)] {
+    for text in ["c", "a", "b"] { heap.put(busy, text, value) }
+  }
+
+  expect heap.listing(idle) == [("a", :int(-1)), ("b", :int((1 << 53) + 1)), ("c", :int(3))]
+  expect heap.offsets(idle) == [0, 9, 18]
+}
