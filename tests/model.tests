@@ -1,0 +1,145 @@
+// Compares the package, as its users see it, with plain lists of names and values. The model is
+// written from SPEC.md, and calls none of the package's code.
+
+import random
+import shapes { Heap, Name, Object, Value }
+
+// With few names, objects often share a shape or the start of one.
+type Key = a | b | c | d | e
+
+// A step's first number picks one of the objects.
+type Step = create | set(u8, Key, Value) | get(u8, Key) | list(u8)
+
+type Plain { object: Object, properties: List<(Name, Value)> = [] }
+
+fn Plain.names(self) -> List<Name> { @properties.map(((name, _)) => name) }
+
+type World {
+  heap: Heap,
+  objects: List<Plain> = [],
+  // Every value that a field has been given, by the names that lead up to it and include its own.
+  given: Map<List<Name>, List<Value>> = Map(),
+}
+
+// Unlike `==`, this tells 0.0 from -0.0, and finds a NaN the same as itself.
+fn is_same(a: Value?, b: Value?) -> Bool {
+  if a is some(:float(x)) and b is some(:float(y)) { x.bits() == y.bits() } else { a == b }
+}
+
+// Returns a value's kind, and the bytes that README.md says it needs.
+fn needs(value: Value) -> (Str, Int) {
+  (kind, fits) = match value {
+    :nil => ("nil", [true; 3])
+    :bool(_) => ("bool", [true; 3])
+    :int(n) => ("int", [i8.of(n) is not none, i16.of(n) is not none, i32.of(n) is not none])
+    :float(x) => ("float", [x.bits() <<% 8 == 0, x.bits() <<% 16 == 0, x.bits() <<% 32 == 0])
+    :symbol(name) => ("symbol", fits_unsigned(name.index))
+    :object(object) =>
+      ("object", if object.generation == 0 { fits_unsigned(object.index) } else { [false; 3] })
+    :foreign(id) => ("foreign", fits_unsigned(id))
+  }
+
+  (kind, 1 << (fits.find(true) else 3))
+}
+
+fn fits_unsigned(n: u64) -> [Bool; 3] { [n < 1 << 8, n < 1 << 16, n < 1 << 32] }
+
+fn World.run(edit self, step: Step) {
+  if @objects.is_empty() { @objects.push(Plain { object: @heap.create() }) }
+  match step {
+    :create => @objects.push(Plain { object: @heap.create() })
+    :set(pick, key, value) => @set(Int(pick) % @objects.size, key, value)
+    :get(pick, key) => @check_get(Int(pick) % @objects.size, key)
+    :list(pick) => @check_object(Int(pick) % @objects.size)
+  }
+
+  @check_sharing()
+}
+
+fn World.set(edit self, at: Int, key: Key, value: Value) {
+  name = @heap.name(key.name)
+  edit plain = @objects[at]
+  @heap.set(plain.object, name, value)
+  expect not @heap.is_outdated(plain.object)
+
+  position = plain.names().find(name) else plain.properties.size
+  if position == plain.properties.size { plain.properties.push((name, value)) }
+  plain.properties[position] = (name, value)
+  @given.get_or_insert(plain.names()[..=position], []).push(value)
+}
+
+fn World.check_get(edit self, at: Int, key: Key) {
+  name = @heap.name(key.name)
+  plain = @objects[at]
+  expected = plain.names().find(name).map(position => plain.properties[position].1)
+  expect is_same(@heap.get(plain.object, name), expected)
+  expect not @heap.is_outdated(plain.object)
+}
+
+fn World.check_object(edit self, at: Int) {
+  plain = @objects[at]
+  found = @heap.properties(plain.object)
+  expect not @heap.is_outdated(plain.object)
+  expect found.map(property => property.name) == plain.names()
+  for i, (_, value) in plain.properties { expect is_same(found[i].value, value) }
+
+  // The fields are packed, and each is exactly as wide as what it has been given requires.
+  layout = @heap.layout(plain.object)
+  expect layout.map(field => field.name) == plain.names()
+  var offset = 0
+  for i, field in layout {
+    given = @given[plain.names()[..=i]]
+    is_mixed = given.any(value => needs(value).0 != needs(given[0]).0)
+    expect field.offset == offset
+    expect field.representation.width.bytes == given.map(value => needs(value).1).max()
+    expect (field.representation.kind is none) == is_mixed
+    offset += field.representation.width.bytes + Int(is_mixed)
+  }
+}
+
+// This touches no object, so outdated ones stay that way.
+fn World.check_sharing(self) {
+  for one in @objects {
+    for other in @objects {
+      is_shared = @heap.shape_of(one.object) == @heap.shape_of(other.object)
+      expect is_shared == (one.names() == other.names())
+    }
+  }
+}
+
+fn check_run(steps: [Step]) {
+  var world = World { heap: Heap() }
+  for step in steps { world.run(step) }
+  for at in 0..world.objects.size { world.check_object(at) }
+}
+
+test "a heap behaves like plain lists of properties" (steps: List<Step>) { check_run(steps) }
+
+// Generated values soon make every field as wide as it can be. These are mostly small, so fields go
+// on widening a step at a time, while objects of many ages wait to migrate.
+test "it still does in a long run of slow widenings" (seed: u64) {
+  var rng = random.new(seed)
+  check_run(List.filled_by(150, _ => random_step(edit rng)))
+}
+
+fn random_step(edit rng: random.Rng) -> Step {
+  pick = u8(rng.below(256))
+  key = Key.all[min(rng.below(5), rng.below(5))]
+  match rng.below(20) {
+    0..=1 => :create
+    2..=4 => :get(pick, key)
+    5 => :list(pick)
+    else => :set(pick, key, random_value(edit rng))
+  }
+}
+
+fn random_value(edit rng: random.Rng) -> Value {
+  match rng.below(40) {
+    0 => :nil
+    1 => :float(F64(rng.below(100)) / 10.0)
+    2 => :int(-rng.below(1 << 40))
+    3..=4 => :int(rng.below(1 << 30))
+    5..=8 => :int(-rng.below(1 << 15))
+    else => :int(rng.below(256) - 128)
+  }
+}
