@@ -6,24 +6,30 @@
 pub module
 
 import ./src/arena { Arena, Block, SizeClass }
+import ./src/dictionary { Dictionary }
 import ./src/fields
-import ./src/tree { ShapeId, Tree, Version, root }
+import ./src/tree { ShapeId, Tree, Version, last_shape, root }
 import ./src/values { Encoded, decode, encode }
 
 pub type Value = values.Value
 pub type Kind = values.Kind
 pub type Name = values.Name
 pub type Object = values.Object
+pub type Property = values.Property
 pub type Field = tree.Field
 pub type Representation = fields.Representation
 pub type Width = fields.Width
-
-pub data Property { name: Name, value: Value }
 
 // Stands for a list of names in order. It stays the same when a field is widened.
 pub type Shape { id: ShapeId }
 
 pub Shape is Equal
+
+// How many deletions an object may have in its life and still keep a shape.
+pub const default_deletion_limit: u8 = 8
+
+// In place of a slot's shape, this says that its address is a position in the heap's dictionaries.
+const in_dictionary = last_shape + 1
 
 // What the heap keeps for each object, besides its fields. A Block's parts are listed one by one,
 // since its padding would make every slot larger.
@@ -33,6 +39,7 @@ type Slot {
   version: Version = 0,
   address: u32 = 0,
   class: SizeClass = 0,
+  deletions: u8 = 0,
 }
 
 fn Slot.block(self) -> Block { Block { address: @address, class: @class } }
@@ -42,10 +49,17 @@ fn Slot.move_to(edit self, block: Block) {
   @class = block.class
 }
 
-pub type Heap { names: Map<Text, Name>, slots: List<Slot>, tree: Tree, arena: Arena }
+pub type Heap {
+  deletion_limit: u8,
+  names: Map<Text, Name> = Map(),
+  slots: List<Slot> = [],
+  tree: Tree,
+  arena: Arena,
+  dictionaries: List<Dictionary> = [],
+}
 
-pub fn Heap.new() -> Heap {
-  Heap { names: Map(), slots: [], tree: Tree(), arena: Arena() }
+pub fn Heap.new(deletion_limit: u8 = default_deletion_limit) -> Heap {
+  Heap { deletion_limit, tree: Tree(), arena: Arena() }
 }
 
 // Returns the one Name for this text. Do it once for each name in a script, and not at each access.
@@ -66,42 +80,83 @@ pub fn Heap.create(edit self) -> Object {
 // Returns a property's value. It edits the heap because an outdated object migrates.
 pub fn Heap.get(edit self, object: Object, name: Name) -> Value? {
   slot = @touch(object)
+  if slot.shape == in_dictionary { return @dictionary(slot).get(name) }
   field = @tree.last_field(try @tree.find(slot.shape, name))
   decode(@load(slot, field))
 }
 
 // Stores a property's value. A new property goes last, and an existing one keeps its place.
 pub fn Heap.set(edit self, object: Object, name: Name, value: Value) {
+  slot = @touch(object)
+  if slot.shape == in_dictionary { return @dictionary(slot).set(name, value) }
   encoded = encode(value)
-  shape = @touch(object).shape
-  member = @tree.find(shape, name) else return @add(object, name, encoded)
+  member = @tree.find(slot.shape, name) else return @add(object, name, encoded)
 
   // If the field has to widen, this object is outdated like any other, and a touch migrates it.
   @tree.widen(member, encoded)
-  slot = @touch(object)
-  @store(slot, @tree.last_field(member), encoded)
+  migrated = @touch(object)
+  @store(migrated, @tree.last_field(member), encoded)
+}
+
+// Removes a property and returns its value. The object takes the shape that it would have if it had
+// never had the property, unless this deletion passes the limit. Deleting a missing property
+// doesn't count toward that.
+pub fn Heap.delete(edit self, object: Object, name: Name) -> ignorable Value? {
+  value = try @get(object, name)
+  if @slots[object.index].deletions == @deletion_limit { @make_dictionary(object) }
+
+  slot = @slots[object.index]
+  if slot.shape == in_dictionary { return @dictionary(slot).delete(name) }
+
+  kept = @properties(object).filter(property => property.name != name)
+  @slots[object.index] = Slot { ..slot, shape: root, version: 0, deletions: slot.deletions + 1 }
+  for property in kept { @add(object, property.name, encode(property.value)) }
+  value
+}
+
+// Switches an object to a private dictionary for good. Do this to one that a script uses as a hash
+// table, since each new list of names adds shapes that no other object will share.
+pub fn Heap.make_dictionary(edit self, object: Object) {
+  if @slots[object.index].shape == in_dictionary { return }
+  dictionary = Dictionary.of(@properties(object))
+  edit slot = @slots[object.index]
+  @arena.release(slot.block())
+  slot = Slot { ..slot, shape: in_dictionary, address: u32(@dictionaries.size), class: 0 }
+  @dictionaries.push(dictionary)
 }
 
 // Returns an object's properties in the order that they were added.
 pub fn Heap.properties(edit self, object: Object) -> List<Property> {
   slot = @touch(object)
+  if slot.shape == in_dictionary { return @dictionary(slot).properties() }
   @tree.fields(slot.shape)
     .map(field => Property { name: field.name, value: decode(@load(slot, field)) })
 }
 
-pub fn Heap.shape_of(self, object: Object) -> Shape { Shape { id: @slots[object.index].shape } }
+pub fn Heap.property_count(self, object: Object) -> Size {
+  slot = @slots[object.index]
+  if slot.shape == in_dictionary { @dictionary(slot).size() } else { @tree.field_count(slot.shape) }
+}
 
-// Returns where and how an object keeps each of its properties.
-pub fn Heap.layout(edit self, object: Object) -> List<Field> {
+// Returns an object's shape, or none if it has a private dictionary.
+pub fn Heap.shape_of(self, object: Object) -> Shape? {
+  id = @slots[object.index].shape
+  if id == in_dictionary { none } else { Shape { id } }
+}
+
+// Returns where and how an object keeps each property, or none if it has a private dictionary.
+pub fn Heap.layout(edit self, object: Object) -> List<Field>? {
   slot = @touch(object)
-  @tree.fields(slot.shape)
+  if slot.shape == in_dictionary { none } else { @tree.fields(slot.shape) }
 }
 
 // Whether one of the object's fields has been widened since the object was last touched.
 pub fn Heap.is_outdated(self, object: Object) -> Bool {
   slot = @slots[object.index]
-  slot.version != @tree.version(slot.shape)
+  slot.shape != in_dictionary and slot.version != @tree.version(slot.shape)
 }
+
+fn Heap.dictionary(self, slot: Slot) -> edit Dictionary { @dictionaries[slot.address] }
 
 // Migrates an object if it's outdated, and returns its slot.
 fn Heap.touch(edit self, object: Object) -> Slot {

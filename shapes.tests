@@ -16,7 +16,7 @@ fn Heap.listing(edit self, object: Object) -> List<(Text, Value)> {
 }
 
 fn Heap.offsets(edit self, object: Object) -> List<u32> {
-  @layout(object).map(field => field.offset)
+  (@layout(object) else panic("it has no shape")).map(field => field.offset)
 }
 
 test "a text has one name" {
@@ -72,4 +72,39 @@ test "an object can miss many widenings, and an integer doesn't turn into a floa
 
   expect heap.listing(idle) == [("a", :int(-1)), ("b", :int((1 << 53) + 1)), ("c", :int(3))]
   expect heap.offsets(idle) == [0, 9, 18]
+}
+
+fn Heap.remove(edit self, object: Object, text: Str) -> Value? {
+  name = @name(text)
+  @delete(object, name)
+}
+
+test "after a deletion, an object shares the shape of those that never had the property" {
+  var heap = Heap()
+  narrow = heap.build([("a", 1), ("c", 3)])
+  object = heap.build([("a", 1), ("b", 2), ("c", 3000)])
+  expect heap.remove(object, "b") == Value.int(2)
+  expect heap.shape_of(object) == heap.shape_of(narrow)
+  expect heap.listing(object) == [("a", :int(1)), ("c", :int(3000))]
+  expect heap.listing(narrow) == [("a", :int(1)), ("c", :int(3))]
+}
+
+test "the deletion that passes the limit makes a dictionary, and a miss doesn't count" {
+  limit: u8 = each(0, 1, default_deletion_limit, 255)
+  var heap = Heap(limit)
+  object = heap.build([("a", 1), ("b", 2), ("c", 3)])
+  other = heap.build([("a", 1), ("b", 2), ("c", 3)])
+  for _ in 0..limit {
+    expect heap.remove(object, "c") == Value.int(3) and heap.remove(object, "c") is none
+    heap.put(object, "c", :int(3))
+  }
+
+  expect heap.shape_of(object) == heap.shape_of(other)
+  expect heap.remove(object, "a") == Value.int(1)
+  expect heap.shape_of(object) is none and heap.shape_of(other) is not none
+
+  heap.put(object, "a", :nil)
+  heap.put(object, "b", :float(0.1))
+  expect heap.listing(object) == [("b", :float(0.1)), ("c", :int(3)), ("a", :nil)]
+  expect not heap.is_outdated(other)
 }

@@ -16,6 +16,9 @@ pub type ShapeId = u32
 
 pub const root: ShapeId = 0
 
+// The ids above this one are left for the heap to use as marks.
+pub const last_shape: ShapeId = 0xffff_fff0
+
 // The root is nobody's child, so its id can mark a missing one.
 const no_child = root
 
@@ -119,6 +122,7 @@ fn Tree.add_child(
   name: Name,
   representation: Representation,
 ) -> ShapeId {
+  if @nodes.size > last_shape { out_of_memory() }
   child = u32(@nodes.size)
   var node = Node {
     parent,

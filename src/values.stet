@@ -26,6 +26,8 @@ pub type Value =
 
 pub type Kind = nil | bool | int | float | symbol | object | foreign
 
+pub data Property { name: Name, value: Value }
+
 pub data Encoded { kind: Kind, word: u64 }
 
 pub fn name_at(index: u32) -> Name { Name { index } }

@@ -8,14 +8,28 @@ import shapes { Heap, Name, Object, Value }
 type Key = a | b | c | d | e
 
 // A step's first number picks one of the objects.
-type Step = create | set(u8, Key, Value) | get(u8, Key) | list(u8)
+type Step =
+  | create
+  | set(u8, Key, Value)
+  | get(u8, Key)
+  | list(u8)
+  | delete(u8, Key)
+  | make_dictionary(u8)
 
-type Plain { object: Object, properties: List<(Name, Value)> = [] }
+type DeletionLimit = u8 where it <= 4
+
+type Plain {
+  object: Object,
+  properties: List<(Name, Value)> = [],
+  deletions: Int = 0,
+  is_dictionary: Bool = false,
+}
 
 fn Plain.names(self) -> List<Name> { @properties.map(((name, _)) => name) }
 
 type World {
   heap: Heap,
+  deletion_limit: Int,
   objects: List<Plain> = [],
   // Every value that a field has been given, by the names that lead up to it and include its own.
   given: Map<List<Name>, List<Value>> = Map(),
@@ -51,6 +65,12 @@ fn World.run(edit self, step: Step) {
     :set(pick, key, value) => @set(Int(pick) % @objects.size, key, value)
     :get(pick, key) => @check_get(Int(pick) % @objects.size, key)
     :list(pick) => @check_object(Int(pick) % @objects.size)
+    :delete(pick, key) => @delete(Int(pick) % @objects.size, key)
+    :make_dictionary(pick) => {
+      edit plain = @objects[Int(pick) % @objects.size]
+      @heap.make_dictionary(plain.object)
+      plain.is_dictionary = true
+    }
   }
 
   @check_sharing()
@@ -65,7 +85,28 @@ fn World.set(edit self, at: Int, key: Key, value: Value) {
   position = plain.names().find(name) else plain.properties.size
   if position == plain.properties.size { plain.properties.push((name, value)) }
   plain.properties[position] = (name, value)
-  @given.get_or_insert(plain.names()[..=position], []).push(value)
+  @note_given(at, position)
+}
+
+fn World.delete(edit self, at: Int, key: Key) {
+  name = @heap.name(key.name)
+  edit plain = @objects[at]
+  found = @heap.delete(plain.object, name)
+  position = plain.names().find(name) else {
+    expect found is none
+    return
+  }
+
+  expect is_same(found, plain.properties.remove(position).1)
+  plain.deletions += 1
+  if plain.deletions > @deletion_limit { plain.is_dictionary = true }
+  for later in position..@objects[at].properties.size { @note_given(at, later) }
+}
+
+fn World.note_given(edit self, at: Int, position: Int) {
+  plain = @objects[at]
+  if plain.is_dictionary { return }
+  @given.get_or_insert(plain.names()[..=position], []).push(plain.properties[position].1)
 }
 
 fn World.check_get(edit self, at: Int, key: Key) {
@@ -83,8 +124,12 @@ fn World.check_object(edit self, at: Int) {
   expect found.map(property => property.name) == plain.names()
   for i, (_, value) in plain.properties { expect is_same(found[i].value, value) }
 
+  layout = @heap.layout(plain.object) else {
+    expect plain.is_dictionary
+    return
+  }
+
   // The fields are packed, and each is exactly as wide as what it has been given requires.
-  layout = @heap.layout(plain.object)
   expect layout.map(field => field.name) == plain.names()
   var offset = 0
   for i, field in layout {
@@ -100,26 +145,31 @@ fn World.check_object(edit self, at: Int) {
 // This touches no object, so outdated ones stay that way.
 fn World.check_sharing(self) {
   for one in @objects {
+    expect @heap.property_count(one.object) == one.properties.size
+    expect (@heap.shape_of(one.object) is none) == one.is_dictionary
+    if one.is_dictionary { continue }
     for other in @objects {
       is_shared = @heap.shape_of(one.object) == @heap.shape_of(other.object)
-      expect is_shared == (one.names() == other.names())
+      expect is_shared == (not other.is_dictionary and one.names() == other.names())
     }
   }
 }
 
-fn check_run(steps: [Step]) {
-  var world = World { heap: Heap() }
+fn check_run(deletion_limit: u8, steps: [Step]) {
+  var world = World { heap: Heap(deletion_limit), deletion_limit }
   for step in steps { world.run(step) }
   for at in 0..world.objects.size { world.check_object(at) }
 }
 
-test "a heap behaves like plain lists of properties" (steps: List<Step>) { check_run(steps) }
+test "a heap behaves like plain lists of properties" (limit: DeletionLimit, steps: List<Step>) {
+  check_run(limit, steps)
+}
 
 // Generated values soon make every field as wide as it can be. These are mostly small, so fields go
 // on widening a step at a time, while objects of many ages wait to migrate.
-test "it still does in a long run of slow widenings" (seed: u64) {
+test "it still does in a long run of slow widenings" (limit: DeletionLimit, seed: u64) {
   var rng = random.new(seed)
-  check_run(List.filled_by(150, _ => random_step(edit rng)))
+  check_run(limit, List.filled_by(150, _ => random_step(edit rng)))
 }
 
 fn random_step(edit rng: random.Rng) -> Step {
@@ -129,6 +179,7 @@ fn random_step(edit rng: random.Rng) -> Step {
     0..=1 => :create
     2..=4 => :get(pick, key)
     5 => :list(pick)
+    6..=8 => :delete(pick, key)
     else => :set(pick, key, random_value(edit rng))
   }
 }
