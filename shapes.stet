@@ -31,6 +31,13 @@ pub const default_deletion_limit: u8 = 8
 // In place of a slot's shape, this says that its address is a position in the heap's dictionaries.
 const in_dictionary = last_shape + 1
 
+// In place of a slot's shape, this says that its object has been freed.
+const vacant = last_shape + 2
+
+// A slot that reaches this generation is never used again, since starting over at 0 would revive
+// its old handles.
+const last_generation: u16 = 0xffff
+
 // What the heap keeps for each object, besides its fields. A Block's parts are listed one by one,
 // since its padding would make every slot larger.
 type Slot {
@@ -40,6 +47,7 @@ type Slot {
   address: u32 = 0,
   class: SizeClass = 0,
   deletions: u8 = 0,
+  generation: u16 = 0,
 }
 
 fn Slot.block(self) -> Block { Block { address: @address, class: @class } }
@@ -49,13 +57,16 @@ fn Slot.move_to(edit self, block: Block) {
   @class = block.class
 }
 
+type PrivateDictionary { owner: Object, dictionary: Dictionary }
+
 pub type Heap {
   deletion_limit: u8,
   names: Map<Text, Name> = Map(),
   slots: List<Slot> = [],
+  vacant_slots: List<u32> = [],
   tree: Tree,
   arena: Arena,
-  dictionaries: List<Dictionary> = [],
+  dictionaries: List<PrivateDictionary> = [],
 }
 
 pub fn Heap.new(deletion_limit: u8 = default_deletion_limit) -> Heap {
@@ -72,9 +83,37 @@ pub fn Heap.text(self, name: Name) -> Str { @names.key_at(name.index) }
 
 // Returns a new object with no properties.
 pub fn Heap.create(edit self) -> Object {
+  if @vacant_slots.pop() is some(index) {
+    @slots[index].shape = root
+    return values.object_at(index, @slots[index].generation)
+  }
+
   index = u32.of(@slots.size) else out_of_memory()
   @slots.push(Slot {})
   values.object_at(index, 0)
+}
+
+// Gives an object's memory back for later objects. Those that it refers to aren't freed. From now
+// on, every call but `is_live` panics if it's asked about this object.
+pub fn Heap.free(edit self, object: Object) {
+  slot = @slot(object)
+  if slot.shape == in_dictionary {
+    @dictionaries.swap_remove(slot.address)
+    if @dictionaries.get(slot.address) is some(moved) {
+      @slots[moved.owner.index].address = slot.address
+    }
+  } else {
+    @arena.release(slot.block())
+  }
+
+  generation = slot.generation + 1
+  @slots[object.index] = Slot { shape: vacant, generation }
+  if generation < last_generation { @vacant_slots.push(object.index) }
+}
+
+// Whether an object hasn't been freed.
+pub fn Heap.is_live(self, object: Object) -> Bool {
+  @slots.get(object.index) is some(slot) and slot.generation == object.generation
 }
 
 // Returns a property's value. It edits the heap because an outdated object migrates.
@@ -117,12 +156,12 @@ pub fn Heap.delete(edit self, object: Object, name: Name) -> ignorable Value? {
 // Switches an object to a private dictionary for good. Do this to one that a script uses as a hash
 // table, since each new list of names adds shapes that no other object will share.
 pub fn Heap.make_dictionary(edit self, object: Object) {
-  if @slots[object.index].shape == in_dictionary { return }
+  if @slot(object).shape == in_dictionary { return }
   dictionary = Dictionary.of(@properties(object))
   edit slot = @slots[object.index]
   @arena.release(slot.block())
   slot = Slot { ..slot, shape: in_dictionary, address: u32(@dictionaries.size), class: 0 }
-  @dictionaries.push(dictionary)
+  @dictionaries.push(PrivateDictionary { owner: object, dictionary })
 }
 
 // Returns an object's properties in the order that they were added.
@@ -134,13 +173,13 @@ pub fn Heap.properties(edit self, object: Object) -> List<Property> {
 }
 
 pub fn Heap.property_count(self, object: Object) -> Size {
-  slot = @slots[object.index]
+  slot = @slot(object)
   if slot.shape == in_dictionary { @dictionary(slot).size() } else { @tree.field_count(slot.shape) }
 }
 
 // Returns an object's shape, or none if it has a private dictionary.
 pub fn Heap.shape_of(self, object: Object) -> Shape? {
-  id = @slots[object.index].shape
+  id = @slot(object).shape
   if id == in_dictionary { none } else { Shape { id } }
 }
 
@@ -152,11 +191,17 @@ pub fn Heap.layout(edit self, object: Object) -> List<Field>? {
 
 // Whether one of the object's fields has been widened since the object was last touched.
 pub fn Heap.is_outdated(self, object: Object) -> Bool {
-  slot = @slots[object.index]
+  slot = @slot(object)
   slot.shape != in_dictionary and slot.version != @tree.version(slot.shape)
 }
 
-fn Heap.dictionary(self, slot: Slot) -> edit Dictionary { @dictionaries[slot.address] }
+// Every call that's given an object comes through here before it reads or changes anything.
+fn Heap.slot(self, object: Object) -> Slot {
+  if not @is_live(object) { panic("this object has been freed, or is from another heap") }
+  @slots[object.index]
+}
+
+fn Heap.dictionary(self, slot: Slot) -> edit Dictionary { @dictionaries[slot.address].dictionary }
 
 // Migrates an object if it's outdated, and returns its slot.
 fn Heap.touch(edit self, object: Object) -> Slot {

@@ -1,3 +1,6 @@
+import sim
+import tasks
+
 // Creates an object with integer properties.
 fn Heap.build(edit self, properties: [(Str, Int)]) -> Object {
   object = @create()
@@ -107,4 +110,64 @@ test "the deletion that passes the limit makes a dictionary, and a miss doesn't 
   heap.put(object, "b", :float(0.1))
   expect heap.listing(object) == [("b", :float(0.1)), ("c", :int(3)), ("a", :nil)]
   expect not heap.is_outdated(other)
+}
+
+test "a freed object's slot and block go to the next one, which starts empty" {
+  var heap = Heap()
+  first = heap.build([("x", 1)])
+  heap.free(first)
+  second = heap.build([("y", 2)])
+  expect second.index == first.index and heap.arena.bytes.size == 4
+  expect heap.is_live(second) and not heap.is_live(first)
+  expect heap.listing(second) == [("y", :int(2))]
+}
+
+type Call =
+  | get
+  | set
+  | delete
+  | make_dictionary
+  | properties
+  | count
+  | shape_of
+  | layout
+  | is_outdated
+  | free
+
+fn call_on_freed_object(call: Call) {
+  var heap = Heap()
+  freed = heap.build([("x", 1)])
+  heap.free(freed)
+  _ = heap.build([("x", 2)])
+  x = heap.name("x")
+  match call {
+    :get => _ = heap.get(freed, x)
+    :set => heap.set(freed, x, :int(3))
+    :delete => heap.delete(freed, x)
+    :make_dictionary => heap.make_dictionary(freed)
+    :properties => _ = heap.properties(freed)
+    :count => _ = heap.property_count(freed)
+    :shape_of => _ = heap.shape_of(freed)
+    :layout => _ = heap.layout(freed)
+    :is_outdated => _ = heap.is_outdated(freed)
+    :free => heap.free(freed)
+  }
+}
+
+test "every call panics on a freed object, and doesn't reach the one that has its slot" {
+  sim.allow_panics(1)
+  call = each(Call.all)
+  expect tasks.isolated(() => call_on_freed_object(call)) fails tasks.StopReport {
+    reason: :panic,
+    ..,
+  }
+}
+
+test "a slot is retired before its generation can wrap around" {
+  var heap = Heap()
+  first = heap.create()
+  heap.free(first)
+  for _ in 1..last_generation { heap.free(heap.create()) }
+  expect heap.slots.size == 1
+  expect heap.create().index == 1 and not heap.is_live(first)
 }

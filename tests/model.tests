@@ -15,6 +15,7 @@ type Step =
   | list(u8)
   | delete(u8, Key)
   | make_dictionary(u8)
+  | free(u8)
 
 type DeletionLimit = u8 where it <= 4
 
@@ -31,6 +32,7 @@ type World {
   heap: Heap,
   deletion_limit: Int,
   objects: List<Plain> = [],
+  freed: List<Object> = [],
   // Every value that a field has been given, by the names that lead up to it and include its own.
   given: Map<List<Name>, List<Value>> = Map(),
 }
@@ -66,6 +68,11 @@ fn World.run(edit self, step: Step) {
     :get(pick, key) => @check_get(Int(pick) % @objects.size, key)
     :list(pick) => @check_object(Int(pick) % @objects.size)
     :delete(pick, key) => @delete(Int(pick) % @objects.size, key)
+    :free(pick) => {
+      object = @objects.remove(Int(pick) % @objects.size).object
+      @heap.free(object)
+      @freed.push(object)
+    }
     :make_dictionary(pick) => {
       edit plain = @objects[Int(pick) % @objects.size]
       @heap.make_dictionary(plain.object)
@@ -73,6 +80,8 @@ fn World.run(edit self, step: Step) {
     }
   }
 
+  expect @objects.all(plain => @heap.is_live(plain.object))
+  expect not @freed.any(object => @heap.is_live(object))
   @check_sharing()
 }
 
@@ -180,6 +189,7 @@ fn random_step(edit rng: random.Rng) -> Step {
     2..=4 => :get(pick, key)
     5 => :list(pick)
     6..=8 => :delete(pick, key)
+    9 => :free(pick)
     else => :set(pick, key, random_value(edit rng))
   }
 }
