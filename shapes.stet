@@ -148,8 +148,8 @@ pub fn Heap.delete(edit self, object: Object, name: Name) -> ignorable Value? {
   if slot.shape == in_dictionary { return @dictionary(slot).delete(name) }
 
   kept = @properties(object).filter(property => property.name != name)
-  @slots[object.index] = Slot { ..slot, shape: root, version: 0, deletions: slot.deletions + 1 }
-  for property in kept { @add(object, property.name, encode(property.value)) }
+  @slots[object.index].deletions += 1
+  @rebuild(object, kept)
   value
 }
 
@@ -188,6 +188,9 @@ pub fn Heap.layout(edit self, object: Object) -> List<Field>? {
   slot = @touch(object)
   if slot.shape == in_dictionary { none } else { @tree.fields(slot.shape) }
 }
+
+// Returns the bytes that are set aside for an object's fields, which is 0 for a dictionary.
+pub fn Heap.room(self, object: Object) -> Size { @slot(object).block().room() }
 
 // Whether one of the object's fields has been widened since the object was last touched.
 pub fn Heap.is_outdated(self, object: Object) -> Bool {
@@ -233,12 +236,27 @@ fn Heap.migrate(edit self, object: Object) {
 
 // Adds a property that an up-to-date object lacks.
 fn Heap.add(edit self, object: Object, name: Name, value: Encoded) {
-  shape = @tree.extend(@slots[object.index].shape, name, value)
-  @reserve(object, @tree.size(shape))
+  before = @slots[object.index]
+  shape = @tree.extend(before.shape, name, value)
+  if @tree.size(shape) > before.block().room() { @reserve(object, @tree.predict_size(shape)) }
+  @tree.note_transition(before.shape, shape)
+
   edit slot = @slots[object.index]
   slot.shape = shape
   slot.version = @tree.version(shape)
   @store(@slots[object.index], @tree.last_field(shape), value)
+}
+
+// Gives an object just these properties. Nothing is learned from that, since no script is building
+// an object this way.
+fn Heap.rebuild(edit self, object: Object, properties: [Property]) {
+  shape = @tree.shape_for(properties)
+  @reserve(object, @tree.size(shape))
+  @slots[object.index].shape = shape
+  @slots[object.index].version = @tree.version(shape)
+  for i, field in @tree.fields(shape) {
+    @store(@slots[object.index], field, encode(properties[i].value))
+  }
 }
 
 // Moves an object's bytes to a larger block, unless it has this much room already.

@@ -131,6 +131,7 @@ type Call =
   | count
   | shape_of
   | layout
+  | room
   | is_outdated
   | free
 
@@ -149,6 +150,7 @@ fn call_on_freed_object(call: Call) {
     :count => _ = heap.property_count(freed)
     :shape_of => _ = heap.shape_of(freed)
     :layout => _ = heap.layout(freed)
+    :room => _ = heap.room(freed)
     :is_outdated => _ = heap.is_outdated(freed)
     :free => heap.free(freed)
   }
@@ -170,4 +172,51 @@ test "a slot is retired before its generation can wrap around" {
   for _ in 1..last_generation { heap.free(heap.create()) }
   expect heap.slots.size == 1
   expect heap.create().index == 1 and not heap.is_live(first)
+}
+
+// Builds an object with the same value in each field. Returns the room that it had after its first
+// property, and frees it, so that only the heap's memory of it is left.
+fn Heap.first_room(edit self, field_count: Int, value: Value = :int(1)) -> Int {
+  object = @create()
+  @put(object, "p0", value)
+  room = @room(object)
+  for i in 1..field_count { @put(object, "p{i}", value) }
+  @free(object)
+  room
+}
+
+test "once two objects have grown alike, later ones get their room at once" {
+  var heap = Heap()
+  expect [20, 20, 20, 20].map(count => heap.first_room(count)) == [4, 4, 20, 20]
+}
+
+test "the room follows a widening" {
+  var heap = Heap()
+  _ = [8, 8, 8].map(count => heap.first_room(count))
+  _ = heap.first_room(8, :int(100_000))
+  expect heap.first_room(8) == 32
+}
+
+test "one huge object doesn't make later ones huge" {
+  var heap = Heap()
+  expect [1000, 8, 8, 1000, 8, 8].map(count => heap.first_room(count)) == [4, 4, 8, 8, 8, 8]
+}
+
+test "when objects get smaller, only the first of them gets too much room" {
+  var heap = Heap()
+  expect [64, 64, 64, 8, 8].map(count => heap.first_room(count)) == [4, 4, 64, 64, 8]
+}
+
+test "objects that start differently learn apart, even when they're built in turns" {
+  var heap = Heap(), rooms = (0, 0)
+  for _ in 0..3 {
+    (large, small) = (heap.build([("a", 1)]), heap.build([("b", 1)]))
+    rooms = (heap.room(large), heap.room(small))
+    for i in 1..24 {
+      heap.put(large, "p{i}", :nil)
+      if i < 8 { heap.put(small, "p{i}", :nil) }
+    }
+  }
+
+  expect rooms == (24, 8)
 }

@@ -9,7 +9,7 @@
 // version, and none has to be stored.
 
 import ./fields { Representation, narrowest }
-import ./values { Encoded, Name, name_at }
+import ./values { Encoded, Name, Property, encode, name_at }
 
 // A shape's id is larger than its parent's.
 pub type ShapeId = u32
@@ -43,6 +43,11 @@ type Node {
   last_widening: Version = 0,
   newest_child: ShapeId = no_child,
   next_sibling: ShapeId = no_child,
+  // Where the latest object to arrive here went next, if it has moved on. These links form a trail
+  // to the shape that it ended in, which outlasts the object and costs the object no memory.
+  trail: ShapeId = no_child,
+  // Where the trail ended when `predict_size` last followed it from here.
+  last_trail_end: ShapeId = root,
 }
 
 // What a field was before a widening, and the number of that field's previous one.
@@ -114,6 +119,16 @@ pub fn Tree.extend(edit self, shape: ShapeId, name: Name, value: Encoded) -> Sha
   @widen(child, value)
   @settle(child)
   child
+}
+
+// Returns the settled shape for these properties, whose fields are wide enough for their values.
+pub fn Tree.shape_for(edit self, properties: [Property]) -> ShapeId {
+  var shape = root
+  for property in properties {
+    shape = @extend(shape, property.name, encode(property.value))
+  }
+
+  shape
 }
 
 fn Tree.add_child(
@@ -210,4 +225,23 @@ pub fn Tree.size_at(self, shape: ShapeId, version: Version) -> Size {
   }
 
   size
+}
+
+// Records that an object has gained a property, and so moved from a shape to one of its children.
+pub fn Tree.note_transition(edit self, from: ShapeId, to: ShapeId) {
+  @nodes[from].trail = to
+  @nodes[to].trail = no_child
+}
+
+// Returns the room to give an object that needs a new block to enter this settled shape. That's the
+// smaller of the sizes that the last two such objects grew to, so it follows a change of habit
+// within two objects, and ignores a single large one.
+pub fn Tree.predict_size(edit self, shape: ShapeId) -> u32 {
+  var latest = shape
+  while @nodes[latest].trail != no_child { latest = @nodes[latest].trail }
+  earlier = replace(edit @nodes[shape].last_trail_end, latest)
+
+  @settle(latest)
+  @settle(earlier)
+  max(@size(shape), min(@size(latest), @size(earlier)))
 }

@@ -149,6 +149,8 @@ fn World.check_object(edit self, at: Int) {
     expect (field.representation.kind is none) == is_mixed
     offset += field.representation.width.bytes + Int(is_mixed)
   }
+
+  expect offset <= @heap.room(plain.object)
 }
 
 // This touches no object, so outdated ones stay that way.
