@@ -20,10 +20,19 @@ pub type Field = tree.Field
 pub type Representation = fields.Representation
 pub type Width = fields.Width
 
-// Stands for a list of names in order. It stays the same when a field is widened.
-pub type Shape { id: ShapeId }
+// Stands for a list of names in order. It stays the same when a field is widened. A Shape from
+// before a `compact` equals none from after it, so a cache that's keyed by shape just misses.
+pub type Shape { id: ShapeId, compactions: Size }
 
 pub Shape is Equal
+
+pub data Usage {
+  objects: Size,
+  dictionaries: Size,  // How many of the objects have one.
+  shapes: Size,        // This counts the empty shape, and those that objects only passed through.
+  field_bytes: Size,   // The room that objects have, whether or not their fields fill it.
+  vacant_bytes: Size,  // The room that they've left behind, which waits for another object.
+}
 
 // How many deletions an object may have in its life and still keep a shape.
 pub const default_deletion_limit: u8 = 8
@@ -57,6 +66,16 @@ fn Slot.move_to(edit self, block: Block) {
   @class = block.class
 }
 
+// Takes a settled shape, and writes all of its fields. The block has to have room for them.
+fn Slot.lay_out(edit self, shapes: Tree, shape: ShapeId, properties: [Property], edit bytes: [u8]) {
+  @shape = shape
+  @version = shapes.version(shape)
+  for i, field in shapes.fields(shape) {
+    at = @block().start() + field.offset
+    fields.store(edit bytes, at, field.representation, encode(properties[i].value))
+  }
+}
+
 type PrivateDictionary { owner: Object, dictionary: Dictionary }
 
 pub type Heap {
@@ -67,6 +86,8 @@ pub type Heap {
   tree: Tree,
   arena: Arena,
   dictionaries: List<PrivateDictionary> = [],
+  object_count: Size = 0,
+  compactions: Size = 0,
 }
 
 pub fn Heap.new(deletion_limit: u8 = default_deletion_limit) -> Heap {
@@ -83,6 +104,7 @@ pub fn Heap.text(self, name: Name) -> Str { @names.key_at(name.index) }
 
 // Returns a new object with no properties.
 pub fn Heap.create(edit self) -> Object {
+  @object_count += 1
   if @vacant_slots.pop() is some(index) {
     @slots[index].shape = root
     return values.object_at(index, @slots[index].generation)
@@ -106,6 +128,7 @@ pub fn Heap.free(edit self, object: Object) {
     @arena.release(slot.block())
   }
 
+  @object_count -= 1
   generation = slot.generation + 1
   @slots[object.index] = Slot { shape: vacant, generation }
   if generation < last_generation { @vacant_slots.push(object.index) }
@@ -180,7 +203,7 @@ pub fn Heap.property_count(self, object: Object) -> Size {
 // Returns an object's shape, or none if it has a private dictionary.
 pub fn Heap.shape_of(self, object: Object) -> Shape? {
   id = @slot(object).shape
-  if id == in_dictionary { none } else { Shape { id } }
+  if id == in_dictionary { none } else { Shape { id, compactions: @compactions } }
 }
 
 // Returns where and how an object keeps each property, or none if it has a private dictionary.
@@ -196,6 +219,41 @@ pub fn Heap.room(self, object: Object) -> Size { @slot(object).block().room() }
 pub fn Heap.is_outdated(self, object: Object) -> Bool {
   slot = @slot(object)
   slot.shape != in_dictionary and slot.version != @tree.version(slot.shape)
+}
+
+pub fn Heap.usage(self) -> Usage {
+  Usage {
+    objects: @object_count,
+    dictionaries: @dictionaries.size,
+    shapes: @tree.shape_count(),
+    field_bytes: @arena.bytes.size - @arena.vacant_bytes,
+    vacant_bytes: @arena.vacant_bytes,
+  }
+}
+
+// Lays out the live objects afresh. That drops vacant and spare room, the shapes that they don't
+// need and what was learned, and narrows each field to the values that it holds now. Objects and
+// Names stay valid. It visits every property, and holds the old and new layouts until it ends.
+pub fn Heap.compact(edit self) {
+  var objects = List<Object>()
+  for index, slot in @slots {
+    if slot.shape <= last_shape { objects.push(values.object_at(u32(index), slot.generation)) }
+  }
+
+  // All the fields are widened before any is written, so that no object ends up outdated.
+  var new_tree = Tree(), new_arena = Arena()
+  new_shapes = objects.map(object => new_tree.shape_for(@properties(object)))
+  for i, object in objects {
+    properties = @properties(object)
+    new_tree.settle(new_shapes[i])
+    edit slot = @slots[object.index]
+    slot.move_to(new_arena.allocate(new_tree.size(new_shapes[i])))
+    slot.lay_out(new_tree, new_shapes[i], properties, edit new_arena.bytes)
+  }
+
+  @tree = new_tree
+  @arena = new_arena
+  @compactions += 1
 }
 
 // Every call that's given an object comes through here before it reads or changes anything.
@@ -252,11 +310,7 @@ fn Heap.add(edit self, object: Object, name: Name, value: Encoded) {
 fn Heap.rebuild(edit self, object: Object, properties: [Property]) {
   shape = @tree.shape_for(properties)
   @reserve(object, @tree.size(shape))
-  @slots[object.index].shape = shape
-  @slots[object.index].version = @tree.version(shape)
-  for i, field in @tree.fields(shape) {
-    @store(@slots[object.index], field, encode(properties[i].value))
-  }
+  @slots[object.index].lay_out(@tree, shape, properties, edit @arena.bytes)
 }
 
 // Moves an object's bytes to a larger block, unless it has this much room already.

@@ -220,3 +220,23 @@ test "objects that start differently learn apart, even when they're built in tur
 
   expect rooms == (24, 8)
 }
+
+test "compacting drops what only freed objects and overwritten values needed" {
+  var heap = Heap()
+  gone = heap.build([("a", 1), ("b", 2), ("c", 3)])
+  kept = heap.build([("x", 1 << 40)])
+  old_shape = heap.shape_of(heap.build([("a", 1)]))
+  heap.put(kept, "x", :int(7))
+  heap.free(gone)
+  expect heap.usage()
+    == Usage { objects: 2, dictionaries: 0, shapes: 5, field_bytes: 12, vacant_bytes: 4 }
+
+  heap.compact()
+  expect heap.usage()
+    == Usage { objects: 2, dictionaries: 0, shapes: 3, field_bytes: 8, vacant_bytes: 0 }
+  expect heap.listing(kept) == [("x", :int(7))]
+
+  // The new shape for x has the id that the old one for a had.
+  expect heap.shape_of(kept)?.id == 1 and old_shape?.id == 1
+  expect heap.shape_of(kept) != old_shape
+}

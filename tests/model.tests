@@ -16,6 +16,7 @@ type Step =
   | delete(u8, Key)
   | make_dictionary(u8)
   | free(u8)
+  | compact
 
 type DeletionLimit = u8 where it <= 4
 
@@ -68,6 +69,7 @@ fn World.run(edit self, step: Step) {
     :get(pick, key) => @check_get(Int(pick) % @objects.size, key)
     :list(pick) => @check_object(Int(pick) % @objects.size)
     :delete(pick, key) => @delete(Int(pick) % @objects.size, key)
+    :compact => @compact()
     :free(pick) => {
       object = @objects.remove(Int(pick) % @objects.size).object
       @heap.free(object)
@@ -82,6 +84,10 @@ fn World.run(edit self, step: Step) {
 
   expect @objects.all(plain => @heap.is_live(plain.object))
   expect not @freed.any(object => @heap.is_live(object))
+  usage = @heap.usage()
+  expect usage.objects == @objects.size
+  expect usage.dictionaries == @objects.count(plain => plain.is_dictionary)
+  expect usage.field_bytes == @objects.sum(plain => @heap.room(plain.object))
   @check_sharing()
 }
 
@@ -110,6 +116,17 @@ fn World.delete(edit self, at: Int, key: Key) {
   plain.deletions += 1
   if plain.deletions > @deletion_limit { plain.is_dictionary = true }
   for later in position..@objects[at].properties.size { @note_given(at, later) }
+}
+
+fn World.compact(edit self) {
+  @heap.compact()
+  @given.clear()
+  for at in 0..@objects.size {
+    expect not @heap.is_outdated(@objects[at].object)
+    for position in 0..@objects[at].properties.size { @note_given(at, position) }
+  }
+
+  expect @heap.usage().vacant_bytes == 0 and @heap.usage().shapes == @given.size + 1
 }
 
 fn World.note_given(edit self, at: Int, position: Int) {
@@ -192,6 +209,7 @@ fn random_step(edit rng: random.Rng) -> Step {
     5 => :list(pick)
     6..=8 => :delete(pick, key)
     9 => :free(pick)
+    10 if rng.below(8) == 0 => :compact
     else => :set(pick, key, random_value(edit rng))
   }
 }
