@@ -5,7 +5,9 @@
 
 pub module
 
+import hint
 import ./src/arena { Arena, Block, SizeClass }
+import ./src/cache { Lookup }
 import ./src/dictionary { Dictionary }
 import ./src/fields
 import ./src/tree { ShapeId, Tree, Version, last_shape, root }
@@ -140,24 +142,47 @@ pub fn Heap.is_live(self, object: Object) -> Bool {
 }
 
 // Returns a property's value. It edits the heap because an outdated object migrates.
-pub fn Heap.get(edit self, object: Object, name: Name) -> Value? {
+pub inline fn Heap.get(edit self, object: Object, name: Name) -> Value? {
+  slot = @slot(object)
+  lookup = @tree.recall(slot.shape, slot.version, name) else return @get_uncached(object, name)
+  @read(slot, lookup)
+}
+
+fn Heap.get_uncached(edit self, object: Object, name: Name) -> Value? {
+  hint.no_inline()
   slot = @touch(object)
   if slot.shape == in_dictionary { return @dictionary(slot).get(name) }
-  field = @tree.last_field(try @tree.find(slot.shape, name))
-  decode(@load(slot, field))
+  lookup = @tree.look_up(slot.shape, name)
+  @read(slot, lookup)
 }
 
 // Stores a property's value. A new property goes last, and an existing one keeps its place.
-pub fn Heap.set(edit self, object: Object, name: Name, value: Value) {
+pub inline fn Heap.set(edit self, object: Object, name: Name, value: Value) {
+  slot = @slot(object)
+  encoded = encode(value)
+  if @tree.recall(slot.shape, slot.version, name) is some(lookup) and lookup.accepts(encoded) {
+    @write(object, lookup, encoded)
+  } else {
+    @set_uncached(object, name, value)
+  }
+}
+
+fn Heap.set_uncached(edit self, object: Object, name: Name, value: Value) {
+  hint.no_inline()
   slot = @touch(object)
   if slot.shape == in_dictionary { return @dictionary(slot).set(name, value) }
-  encoded = encode(value)
-  member = @tree.find(slot.shape, name) else return @add(object, name, encoded)
 
-  // If the field has to widen, this object is outdated like any other, and a touch migrates it.
-  @tree.widen(member, encoded)
-  migrated = @touch(object)
-  @store(migrated, @tree.last_field(member), encoded)
+  encoded = encode(value)
+  lookup = if @tree.find(slot.shape, name) is some(member) {
+    // If the field has to widen, this object is outdated like any other, and a touch migrates it.
+    @tree.widen(member, encoded)
+    _ = @touch(object)
+    @tree.look_up(slot.shape, name)
+  } else {
+    @tree.look_up_next(slot.shape, name, encoded)
+  }
+
+  @write(object, lookup, encoded)
 }
 
 // Removes a property and returns its value. The object takes the shape that it would have if it had
@@ -191,8 +216,10 @@ pub fn Heap.make_dictionary(edit self, object: Object) {
 pub fn Heap.properties(edit self, object: Object) -> List<Property> {
   slot = @touch(object)
   if slot.shape == in_dictionary { return @dictionary(slot).properties() }
-  @tree.fields(slot.shape)
-    .map(field => Property { name: field.name, value: decode(@load(slot, field)) })
+  @tree.fields(slot.shape).map(field => {
+    value = fields.load(@arena.bytes, slot.block().start() + field.offset, field.representation)
+    Property { name: field.name, value: decode(value) }
+  })
 }
 
 pub fn Heap.property_count(self, object: Object) -> Size {
@@ -257,7 +284,7 @@ pub fn Heap.compact(edit self) {
 }
 
 // Every call that's given an object comes through here before it reads or changes anything.
-fn Heap.slot(self, object: Object) -> Slot {
+inline fn Heap.slot(self, object: Object) -> Slot {
   if not @is_live(object) { panic("this object has been freed, or is from another heap") }
   @slots[object.index]
 }
@@ -292,17 +319,30 @@ fn Heap.migrate(edit self, object: Object) {
   @slots[object.index].version = @tree.version(before.shape)
 }
 
-// Adds a property that an up-to-date object lacks.
-fn Heap.add(edit self, object: Object, name: Name, value: Encoded) {
-  before = @slots[object.index]
-  shape = @tree.extend(before.shape, name, value)
-  if @tree.size(shape) > before.block().room() { @reserve(object, @tree.predict_size(shape)) }
-  @tree.note_transition(before.shape, shape)
+inline fn Heap.read(self, slot: Slot, lookup: Lookup) -> Value? {
+  if lookup.outcome != :present { return none }
+  decode(fields.load(@arena.bytes, slot.block().start() + lookup.offset, lookup.representation))
+}
 
+// The object has to be up to date, and the lookup has to accept the value.
+inline fn Heap.write(edit self, object: Object, lookup: Lookup, value: Encoded) {
   edit slot = @slots[object.index]
-  slot.shape = shape
-  slot.version = @tree.version(shape)
-  @store(@slots[object.index], @tree.last_field(shape), value)
+  if lookup.outcome == :addable {
+    if lookup.offset + lookup.representation.size() > slot.block().room() {
+      slot.move_to(@arena.grow(slot.block(), @tree.predict_size(lookup.next_shape)))
+    }
+
+    @tree.note_transition(slot.shape, lookup.next_shape)
+    slot.shape = lookup.next_shape
+    slot.version = lookup.next_version
+  }
+
+  fields.store(
+    edit @arena.bytes,
+    slot.block().start() + lookup.offset,
+    lookup.representation,
+    value,
+  )
 }
 
 // Gives an object just these properties. Nothing is learned from that, since no script is building
@@ -317,12 +357,4 @@ fn Heap.rebuild(edit self, object: Object, properties: [Property]) {
 fn Heap.reserve(edit self, object: Object, size: u32) {
   edit slot = @slots[object.index]
   if size > slot.block().room() { slot.move_to(@arena.grow(slot.block(), size)) }
-}
-
-inline fn Heap.load(self, slot: Slot, field: Field) -> Encoded {
-  fields.load(@arena.bytes, slot.block().start() + field.offset, field.representation)
-}
-
-inline fn Heap.store(edit self, slot: Slot, field: Field, value: Encoded) {
-  fields.store(edit @arena.bytes, slot.block().start() + field.offset, field.representation, value)
 }

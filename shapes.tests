@@ -240,3 +240,31 @@ test "compacting drops what only freed objects and overwritten values needed" {
   expect heap.shape_of(kept)?.id == 1 and old_shape?.id == 1
   expect heap.shape_of(kept) != old_shape
 }
+
+test "an outdated object migrates even if its old layout was just looked up" {
+  var heap = Heap()
+  idle = heap.build([("x", 1), ("y", 2)])
+  busy = heap.build([("x", 3), ("y", 4)])
+  (y, z) = (heap.name("y"), heap.name("z"))
+  expect heap.get(idle, y) == Value.int(2) and heap.get(idle, z) is none
+
+  // The second read caches the new layout, which isn't the one that the idle object is in.
+  heap.put(busy, "x", :int(100_000))
+  if each(false, true) { expect heap.get(busy, y) == Value.int(4) }
+  expect heap.get(idle, y) == Value.int(2) and not heap.is_outdated(idle)
+}
+
+test "names that compete for a place in the cache keep their own values" {
+  var heap = Heap()
+  names = List.filled_by(2500, i => heap.name("p{i}"))
+  object = heap.create()
+  for i, name in names { heap.set(object, name, :int(i)) }
+  for i, name in names { expect heap.get(object, name) == Value.int(i) }
+}
+
+test "shapes that compete for a place in the cache keep their own layouts" {
+  var heap = Heap()
+  objects = List.filled_by(1500, i => heap.build([("p{i}", 1 << (i % 40)), ("x", i)]))
+  x = heap.name("x")
+  for i, object in objects { expect heap.get(object, x) == Value.int(i) }
+}

@@ -8,6 +8,7 @@
 // field. Each widening is numbered and logged, so an earlier layout can be worked out from its
 // version, and none has to be stored.
 
+import ./cache { Cache, Lookup }
 import ./fields { Representation, narrowest }
 import ./values { Encoded, Name, Property, encode, name_at }
 
@@ -60,6 +61,7 @@ pub type Tree {
   members: Map<(ShapeId, Name), ShapeId> = Map(),
   // They're numbered from 1. A field has at most four: three of its width, and one to become mixed.
   widenings: List<Widening> = [],
+  cache: Cache,
 }
 
 pub fn Tree.new() -> Tree {
@@ -70,7 +72,10 @@ pub fn Tree.new() -> Tree {
     representation: Representation { kind: :nil, width: :one },
   }
 
-  Tree { nodes: [Node { parent: root, field, field_count: 0, branch: root, version: 0 }] }
+  Tree {
+    nodes: [Node { parent: root, field, field_count: 0, branch: root, version: 0 }],
+    cache: Cache(),
+  }
 }
 
 pub fn Tree.shape_count(self) -> Size { @nodes.size }
@@ -114,11 +119,49 @@ pub fn Tree.find(self, shape: ShapeId, name: Name) -> ShapeId? {
 
 // Returns the settled shape that has one more field, which is wide enough for the value. The name
 // has to be one that this shape lacks.
-pub fn Tree.extend(edit self, shape: ShapeId, name: Name, value: Encoded) -> ShapeId {
+fn Tree.extend(edit self, shape: ShapeId, name: Name, value: Encoded) -> ShapeId {
   child = @transitions.get((shape, name)) else { @add_child(shape, name, narrowest(value)) }
   @widen(child, value)
   @settle(child)
   child
+}
+
+// Returns the answer to a recent `look_up` or `look_up_next`, if this layout is still the latest.
+// The shape may be one of the heap's marks, which never has an answer.
+pub inline fn Tree.recall(self, shape: ShapeId, version: Version, name: Name) -> read Lookup? {
+  @cache.get(shape, version, name)
+}
+
+// Says where a settled shape has this name, if it does.
+pub fn Tree.look_up(edit self, shape: ShapeId, name: Name) -> Lookup {
+  var lookup = Lookup { outcome: :absent }
+  if @find(shape, name) is some(member) {
+    field = @last_field(member)
+    lookup = Lookup {
+      outcome: :present,
+      offset: field.offset,
+      representation: field.representation,
+    }
+  }
+
+  @cache.put(shape, @version(shape), name, lookup)
+  lookup
+}
+
+// Says how an object adds a name that its settled shape lacks, with a field that holds the value.
+pub fn Tree.look_up_next(edit self, shape: ShapeId, name: Name, value: Encoded) -> Lookup {
+  next_shape = @extend(shape, name, value)
+  field = @last_field(next_shape)
+  lookup = Lookup {
+    outcome: :addable,
+    offset: field.offset,
+    representation: field.representation,
+    next_shape,
+    next_version: @version(next_shape),
+  }
+
+  @cache.put(shape, @version(shape), name, lookup)
+  lookup
 }
 
 // Returns the settled shape for these properties, whose fields are wide enough for their values.
@@ -172,6 +215,7 @@ pub fn Tree.widen(edit self, shape: ShapeId, value: Encoded) {
   node.last_widening = u32(@widenings.size)
   node.field.representation = before.widened(value)
   @unsettle(shape)
+  @cache.clear()
 }
 
 // It stops at shapes that are already unsettled, so a run of widenings visits each shape once.
