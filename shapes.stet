@@ -305,14 +305,13 @@ fn Heap.migrate(edit self, object: Object) {
   start = @slots[object.index].block().start()
 
   // No field moves toward the start. So going from last to first, none is overwritten before it's
-  // read.
-  var old_offset = @tree.size_at(before.shape, before.version), member = before.shape
-  while member != root {
-    old_representation = @tree.representation_at(member, before.version)
-    old_offset -= old_representation.size()
-    value = fields.load(@arena.bytes, start + old_offset, old_representation)
-    field = @tree.last_field(member)
-    fields.store(edit @arena.bytes, start + field.offset, field.representation, value)
+  // read. None shrinks either, so once the rest take the same room as before, they're unchanged.
+  var old_end = @tree.size_at(before.shape, before.version), member = before.shape
+  while old_end != @tree.size(member) {
+    was = @tree.representation_at(member, before.version)
+    old_end -= was.size()
+    now = @tree.last_field(member)
+    fields.relocate(edit @arena.bytes, start + old_end, was, start + now.offset, now.representation)
     member = @tree.parent(member)
   }
 

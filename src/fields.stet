@@ -20,6 +20,9 @@ pub data Representation { kind: Kind?, width: Width }
 pub fn Representation.size(self) -> Size { @width.bytes + Int(@kind is none) }
 
 internal fn Representation.holds(self, value: Encoded) -> Bool {
+  claim result
+    == ((@kind is none or @kind == value.kind) and value.word.bit_width() <= 8 * @width.bytes)
+
   (@kind is none or @kind == value.kind) and value.word <= @width.largest_word
 }
 
@@ -83,6 +86,23 @@ pub inline fn store(edit bytes: [u8], at: Size, representation: Representation, 
   } else {
     store_word(edit bytes, at, representation.width, value.word)
   }
+}
+
+// Moves a field's value to its place in a later layout, which may overlap the old one.
+pub inline fn relocate(
+  edit bytes: [u8],
+  from: Size,
+  before: Representation,
+  to: Size,
+  after: Representation,
+) {
+  claim if after.covers(before) { load(bytes, to, after) == load(old bytes, from, before) }
+  claim every i in 0..bytes.size {
+    if not to <= i < to + after.size() { bytes[i] == (old bytes)[i] }
+  }
+
+  value = load(bytes, from, before)
+  store(edit bytes, to, after, value)
 }
 
 inline fn load_word(bytes: [u8], at: Int, width: Width) -> u64 {
