@@ -1,0 +1,75 @@
+// Runs sizes that the tests don't reach: many objects, a very wide one, and very many shapes. Any
+// step whose time grew with the square of these would keep this from finishing.
+
+import shapes { Heap, Value }
+
+fn check(is_true: Bool, what: Str) {
+  if not is_true { panic("it isn't true that {what}") }
+}
+
+fn many_objects(count: Int) {
+  var heap = Heap()
+  names = List.filled_by(8, k => heap.name("p{k}"))
+  objects = List.filled_by(count, i => {
+    object = heap.create()
+    for k, name in names { heap.set(object, name, :int((i + k) % 100)) }
+    object
+  })
+
+  check(heap.usage().field_bytes == 8 * count, "a small integer takes one byte")
+  check(heap.usage().vacant_bytes <= 4, "only the first objects had to move")
+
+  heap.set(objects[0], names[0], :float(0.1))
+  for i in 1..count {
+    check(heap.is_outdated(objects[i]), "an object waits to migrate")
+    for k, name in names {
+      check(heap.get(objects[i], name) == Value.int((i + k) % 100), "migration keeps each value")
+    }
+  }
+
+  heap.free(objects[0])
+  heap.compact()
+  check(heap.usage().field_bytes == 8 * (count - 1), "compacting narrows the field again")
+}
+
+// Each later object widens every field in turn as it's built.
+fn wide_objects(field_count: Int) {
+  var heap = Heap()
+  names = List.filled_by(field_count, k => heap.name("p{k}"))
+  scales = [0, 1, 1 << 32]
+  objects = scales.map(scale => {
+    object = heap.create()
+    for k, name in names { heap.set(object, name, :int(k * scale)) }
+    object
+  })
+
+  shape = heap.shape_of(objects[0]) else panic("a wide object has no shape")
+  for i, object in objects {
+    check(heap.shape_of(object) == shape, "wide objects share a shape")
+    for k, name in names {
+      check(heap.delete(object, name) == Value.int(k * scales[i]), "a wide object keeps each value")
+    }
+  }
+}
+
+fn many_shapes(count: Int) {
+  var heap = Heap()
+  first = heap.name("first")
+  objects = List.filled_by(count, i => {
+    (object, own) = (heap.create(), heap.name("p{i}"))
+    heap.set(object, first, :nil)
+    heap.set(object, own, :int(i))
+    object
+  })
+
+  heap.set(objects[0], first, :int(1 << 40))
+  for i, object in objects {
+    check(heap.properties(object)[1].value == Value.int(i), "a widening reaches every branch")
+  }
+}
+
+fn main() {
+  many_objects(1_000_000)
+  wide_objects(200_000)
+  many_shapes(200_000)
+}
