@@ -197,6 +197,16 @@ test "the room follows a widening" {
   expect heap.first_room(8) == 32
 }
 
+test "the room counts a widening that came after the objects that it's learned from" {
+  var heap = Heap()
+  short = heap.build([("p0", 1)])
+  _ = [12, 8].map(count => heap.first_room(count))
+  heap.put(short, "p0", :int(1 << 40))
+
+  // The smaller of those two would now take 15 bytes.
+  expect heap.first_room(8) == 16
+}
+
 test "one huge object doesn't make later ones huge" {
   var heap = Heap()
   expect [1000, 8, 8, 1000, 8, 8].map(count => heap.first_room(count)) == [4, 4, 8, 8, 8, 8]
