@@ -5,7 +5,6 @@
 
 pub module
 
-import hint
 import ./src/arena { Arena, Block, SizeClass }
 import ./src/cache { Lookup }
 import ./src/dictionary { Dictionary }
@@ -149,7 +148,6 @@ pub inline fn Heap.get(edit self, object: Object, name: Name) -> Value? {
 }
 
 fn Heap.get_uncached(edit self, object: Object, name: Name) -> Value? {
-  hint.no_inline()
   slot = @touch(object)
   if slot.shape == in_dictionary { return @dictionary(slot).get(name) }
   lookup = @tree.look_up(slot.shape, name)
@@ -168,7 +166,6 @@ pub inline fn Heap.set(edit self, object: Object, name: Name, value: Value) {
 }
 
 fn Heap.set_uncached(edit self, object: Object, name: Name, value: Value) {
-  hint.no_inline()
   slot = @touch(object)
   if slot.shape == in_dictionary { return @dictionary(slot).set(name, value) }
 
