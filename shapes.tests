@@ -112,6 +112,16 @@ test "the deletion that passes the limit makes a dictionary, and a miss doesn't 
   expect not heap.is_outdated(other)
 }
 
+test "a heap that's made with no argument switches on the ninth deletion" {
+  var heap = Heap()
+  object = heap.build([("kept", 1)])
+  for deletions in 1..=9 {
+    heap.put(object, "x", :nil)
+    expect heap.remove(object, "x") == Value.nil
+    expect (heap.shape_of(object) is none) == (deletions == 9)
+  }
+}
+
 test "a freed object's slot and block go to the next one, which starts empty" {
   var heap = Heap()
   first = heap.build([("x", 1)])
@@ -135,25 +145,47 @@ type Call =
   | is_outdated
   | free
 
+fn Heap.call(edit self, call: Call, object: Object, name: Name) {
+  match call {
+    :get => _ = @get(object, name)
+    :set => @set(object, name, :int(3))
+    :delete => @delete(object, name)
+    :make_dictionary => @make_dictionary(object)
+    :properties => _ = @properties(object)
+    :count => _ = @property_count(object)
+    :shape_of => _ = @shape_of(object)
+    :layout => _ = @layout(object)
+    :room => _ = @room(object)
+    :is_outdated => _ = @is_outdated(object)
+    :free => @free(object)
+  }
+}
+
+test "the calls that touch an object migrate it, even for a missing property, and no others do" {
+  var heap = Heap()
+  idle = heap.build([("x", 1), ("y", 2)])
+  _ = heap.build([("x", 100_000), ("y", 4)])
+  name = heap.name(each("y", "missing"))
+  touching = [Call.get, :set, :delete, :properties, :layout]
+  call = each(touching[..] + [Call.count, :shape_of, :room, :is_outdated])
+  heap.call(call, idle, name)
+  expect heap.is_outdated(idle) == not touching.has(call)
+}
+
+test "an outdated object's layout is the latest, even if nothing has worked that out yet" {
+  var heap = Heap()
+  idle = heap.build([("x", 1), ("y", 2)])
+  _ = heap.build([("x", 100_000)])
+  expect heap.offsets(idle) == [0, 4] and heap.room(idle) == 8
+}
+
 fn call_on_freed_object(call: Call) {
   var heap = Heap()
   freed = heap.build([("x", 1)])
   heap.free(freed)
   _ = heap.build([("x", 2)])
   x = heap.name("x")
-  match call {
-    :get => _ = heap.get(freed, x)
-    :set => heap.set(freed, x, :int(3))
-    :delete => heap.delete(freed, x)
-    :make_dictionary => heap.make_dictionary(freed)
-    :properties => _ = heap.properties(freed)
-    :count => _ = heap.property_count(freed)
-    :shape_of => _ = heap.shape_of(freed)
-    :layout => _ = heap.layout(freed)
-    :room => _ = heap.room(freed)
-    :is_outdated => _ = heap.is_outdated(freed)
-    :free => heap.free(freed)
-  }
+  heap.call(call, freed, x)
 }
 
 test "every call panics on a freed object, and doesn't reach the one that has its slot" {
@@ -277,4 +309,29 @@ test "shapes that compete for a place in the cache keep their own layouts" {
   objects = List.filled_by(1500, i => heap.build([("p{i}", 1 << (i % 40)), ("x", i)]))
   x = heap.name("x")
   for i, object in objects { expect heap.get(object, x) == Value.int(i) }
+}
+
+test "fields that lie more than 64 KiB into an object are read, written and migrated in place" {
+  var heap = Heap()
+  names = List.filled_by(8300, i => heap.name("p{i}"))
+  object = heap.create()
+  for i, name in names {
+    heap.set(object, name, :int(if i == 0 { 0 } else { i << 32 }))
+  }
+
+  expect heap.offsets(object).last() == 1 + 8298 * 8
+
+  // The first of each pair of calls fills the cache, and the second uses it.
+  for i in 1..names.size {
+    for _ in 0..2 { expect heap.get(object, names[i]) == Value.int(i << 32) }
+  }
+
+  for i, name in names {
+    for number in [0, -i] { heap.set(object, name, :int(number)) }
+  }
+
+  _ = heap.build([("p0", 1 << 40)])
+  expect heap.is_outdated(object)
+  expect heap.properties(object)
+    == List.filled_by(8300, i => Property { name: names[i], value: :int(-i) })
 }

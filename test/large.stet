@@ -47,6 +47,10 @@ fn wide_objects(field_count: Int) {
   for i, object in objects {
     check(heap.shape_of(object) == shape, "wide objects share a shape")
     for k, name in names {
+      check(heap.get(object, name) == Value.int(k * scales[i]), "a far field is read in its place")
+    }
+
+    for k, name in names {
       check(heap.delete(object, name) == Value.int(k * scales[i]), "a wide object keeps each value")
     }
   }
