@@ -4,15 +4,18 @@
 import random
 import shapes { Heap, Name, Object, Value }
 
-// With few names, objects often share a shape or the start of one.
-type Key = a | b | c | d | e
+// Picks one of a world's names.
+type Key = u8
 
 // A step's first number picks one of the objects.
 type Step =
   | create
   | set(u8, Key, Value)
+  | fill(u8, Key, Value)  // Sets each name up to this one.
+  | clone(u8)
   | get(u8, Key)
   | list(u8)
+  | layout(u8)
   | delete(u8, Key)
   | make_dictionary(u8)
   | free(u8)
@@ -25,17 +28,23 @@ type Plain {
   properties: List<(Name, Value)> = [],
   deletions: Int = 0,
   is_dictionary: Bool = false,
+  // Whether one of its fields has widened since it was last touched.
+  is_outdated: Bool = false,
 }
+
+// What a field needs for all the values that it has been given.
+type Need { first_kind: Text, is_mixed: Bool, width: Int }
 
 fn Plain.names(self) -> List<Name> { @properties.map(((name, _)) => name) }
 
 type World {
   heap: Heap,
   deletion_limit: Int,
+  names: List<Name>,
   objects: List<Plain> = [],
   freed: List<Object> = [],
-  // Every value that a field has been given, by the names that lead up to it and include its own.
-  given: Map<List<Name>, List<Value>> = Map(),
+  // A field is known by the names that lead up to it and include its own.
+  fields: Map<List<Name>, Need> = Map(),
 }
 
 // Unlike `==`, this tells 0.0 from -0.0, and finds a NaN the same as itself.
@@ -61,14 +70,25 @@ fn needs(value: Value) -> (Str, Int) {
 
 fn fits_unsigned(n: u64) -> [Bool; 3] { [n < 1 << 8, n < 1 << 16, n < 1 << 32] }
 
+fn World.name(self, key: Key) -> Name { @names[Int(key) % @names.size] }
+
 fn World.run(edit self, step: Step) {
   if @objects.is_empty() { @objects.push(Plain { object: @heap.create() }) }
   match step {
     :create => @objects.push(Plain { object: @heap.create() })
-    :set(pick, key, value) => @set(Int(pick) % @objects.size, key, value)
-    :get(pick, key) => @check_get(Int(pick) % @objects.size, key)
+    :set(pick, key, value) => @set(Int(pick) % @objects.size, @name(key), value)
+    :fill(pick, last, value) => for key in 0..=Int(last) % @names.size {
+      @set(Int(pick) % @objects.size, @names[key], value)
+    }
+    :clone(pick) => {
+      properties = @objects[Int(pick) % @objects.size].properties
+      @objects.push(Plain { object: @heap.create() })
+      for (name, value) in properties { @set(@objects.size - 1, name, value) }
+    }
+    :get(pick, key) => @check_get(Int(pick) % @objects.size, @name(key))
+    :layout(pick) => @check_layout(Int(pick) % @objects.size)
     :list(pick) => @check_object(Int(pick) % @objects.size)
-    :delete(pick, key) => @delete(Int(pick) % @objects.size, key)
+    :delete(pick, key) => @delete(Int(pick) % @objects.size, @name(key))
     :compact => @compact()
     :free(pick) => {
       object = @objects.remove(Int(pick) % @objects.size).object
@@ -79,10 +99,12 @@ fn World.run(edit self, step: Step) {
       edit plain = @objects[Int(pick) % @objects.size]
       @heap.make_dictionary(plain.object)
       plain.is_dictionary = true
+      plain.is_outdated = false
     }
   }
 
   expect @objects.all(plain => @heap.is_live(plain.object))
+  expect @objects.all(plain => @heap.is_outdated(plain.object) == plain.is_outdated)
   expect not @freed.any(object => @heap.is_live(object))
   usage = @heap.usage()
   expect usage.objects == @objects.size
@@ -91,11 +113,10 @@ fn World.run(edit self, step: Step) {
   @check_sharing()
 }
 
-fn World.set(edit self, at: Int, key: Key, value: Value) {
-  name = @heap.name(key.name)
+fn World.set(edit self, at: Int, name: Name, value: Value) {
   edit plain = @objects[at]
   @heap.set(plain.object, name, value)
-  expect not @heap.is_outdated(plain.object)
+  plain.is_outdated = false
 
   position = plain.names().find(name) else plain.properties.size
   if position == plain.properties.size { plain.properties.push((name, value)) }
@@ -103,10 +124,10 @@ fn World.set(edit self, at: Int, key: Key, value: Value) {
   @note_given(at, position)
 }
 
-fn World.delete(edit self, at: Int, key: Key) {
-  name = @heap.name(key.name)
+fn World.delete(edit self, at: Int, name: Name) {
   edit plain = @objects[at]
   found = @heap.delete(plain.object, name)
+  plain.is_outdated = false
   position = plain.names().find(name) else {
     expect found is none
     return
@@ -120,36 +141,52 @@ fn World.delete(edit self, at: Int, key: Key) {
 
 fn World.compact(edit self) {
   @heap.compact()
-  @given.clear()
+  @fields.clear()
   for at in 0..@objects.size {
-    expect not @heap.is_outdated(@objects[at].object)
     for position in 0..@objects[at].properties.size { @note_given(at, position) }
   }
 
-  expect @heap.usage().vacant_bytes == 0 and @heap.usage().shapes == @given.size + 1
+  for edit plain in @objects { plain.is_outdated = false }
+  expect @heap.usage().vacant_bytes == 0 and @heap.usage().shapes == @fields.size + 1
 }
 
 fn World.note_given(edit self, at: Int, position: Int) {
   plain = @objects[at]
   if plain.is_dictionary { return }
-  @given.get_or_insert(plain.names()[..=position], []).push(plain.properties[position].1)
+  path = copy plain.names()[..=position]
+  (kind, width) = needs(plain.properties[position].1)
+  edit need = @fields.get_or_insert(path, Need { first_kind: kind, is_mixed: false, width })
+  is_mixed = need.is_mixed or kind != need.first_kind
+  if is_mixed == need.is_mixed and width <= need.width { return }
+
+  need.is_mixed = is_mixed
+  need.width = max(need.width, width)
+  for other_at, edit other in @objects {
+    has_field = not other.is_dictionary and other.names().first_items(path.size) == path
+    if has_field and other_at != at { other.is_outdated = true }
+  }
 }
 
-fn World.check_get(edit self, at: Int, key: Key) {
-  name = @heap.name(key.name)
+fn World.check_get(edit self, at: Int, name: Name) {
   plain = @objects[at]
   expected = plain.names().find(name).map(position => plain.properties[position].1)
   expect is_same(@heap.get(plain.object, name), expected)
-  expect not @heap.is_outdated(plain.object)
+  @objects[at].is_outdated = false
 }
 
 fn World.check_object(edit self, at: Int) {
   plain = @objects[at]
   found = @heap.properties(plain.object)
+  @objects[at].is_outdated = false
   expect not @heap.is_outdated(plain.object)
   expect found.map(property => property.name) == plain.names()
   for i, (_, value) in plain.properties { expect is_same(found[i].value, value) }
+  @check_layout(at)
+}
 
+fn World.check_layout(edit self, at: Int) {
+  @objects[at].is_outdated = false
+  plain = @objects[at]
   layout = @heap.layout(plain.object) else {
     expect plain.is_dictionary
     return
@@ -159,12 +196,11 @@ fn World.check_object(edit self, at: Int) {
   expect layout.map(field => field.name) == plain.names()
   var offset = 0
   for i, field in layout {
-    given = @given[plain.names()[..=i]]
-    is_mixed = given.any(value => needs(value).0 != needs(given[0]).0)
+    need = @fields[plain.names()[..=i]]
     expect field.offset == offset
-    expect field.representation.width.bytes == given.map(value => needs(value).1).max()
-    expect (field.representation.kind is none) == is_mixed
-    offset += field.representation.width.bytes + Int(is_mixed)
+    expect field.representation.width.bytes == need.width
+    expect (field.representation.kind is none) == need.is_mixed
+    offset += need.width + Int(need.is_mixed)
   }
 
   expect offset <= @heap.room(plain.object)
@@ -183,26 +219,52 @@ fn World.check_sharing(self) {
   }
 }
 
-fn check_run(deletion_limit: u8, steps: [Step]) {
-  var world = World { heap: Heap(deletion_limit), deletion_limit }
+fn check_run(deletion_limit: u8, name_count: Int, steps: [Step]) {
+  var heap = Heap(deletion_limit)
+  names = List.filled_by(name_count, i => heap.name("p{i}"))
+  var world = World { heap, deletion_limit, names }
   for step in steps { world.run(step) }
   for at in 0..world.objects.size { world.check_object(at) }
 }
 
+// With few names, objects often share a shape or the start of one.
 test "a heap behaves like plain lists of properties" (limit: DeletionLimit, steps: List<Step>) {
-  check_run(limit, steps)
+  check_run(limit, 5, steps)
+}
+
+test "it does with many names too" (limit: DeletionLimit, steps: List<Step>) {
+  check_run(limit, 40, steps)
 }
 
 // Generated values soon make every field as wide as it can be. These are mostly small, so fields go
 // on widening a step at a time, while objects of many ages wait to migrate.
 test "it still does in a long run of slow widenings" (limit: DeletionLimit, seed: u64) {
   var rng = random.new(seed)
-  check_run(limit, List.filled_by(150, _ => random_step(edit rng)))
+  check_run(limit, 5, List.filled_by(150, _ => random_step(edit rng)))
+}
+
+// These objects start with up to 40 fields, so a migration moves many and leaves many alone.
+test "it still does when wide objects widen slowly" (limit: DeletionLimit, seed: u64) {
+  var rng = random.new(seed)
+  steps = List.filled_by(60, i => {
+    (pick, key) = (u8(rng.below(256)), u8(rng.below(40)))
+    match if i == 0 { 0 } else { rng.below(20) } {
+      0 => Step.fill(pick, key, :int(rng.below(100)))
+      1..=2 => :clone(pick)
+      3..=4 => :get(pick, key)
+      5 => :layout(pick)
+      6 => :delete(pick, key)
+      7..=9 => random_step(edit rng)
+      else => :set(pick, key, random_value(edit rng))
+    }
+  })
+
+  check_run(limit, 40, steps)
 }
 
 fn random_step(edit rng: random.Rng) -> Step {
   pick = u8(rng.below(256))
-  key = Key.all[min(rng.below(5), rng.below(5))]
+  key = u8(min(rng.below(5), rng.below(5)))
   match rng.below(20) {
     0..=1 => :create
     2..=4 => :get(pick, key)
@@ -210,6 +272,7 @@ fn random_step(edit rng: random.Rng) -> Step {
     6..=8 => :delete(pick, key)
     9 => :free(pick)
     10 if rng.below(8) == 0 => :compact
+    11 => :layout(pick)
     else => :set(pick, key, random_value(edit rng))
   }
 }
