@@ -1,0 +1,111 @@
+// Tests rule 7 in NOTES.md on generated histories: objects that are built alike get their room at
+// once, and one huge object doesn't make later ones huge. It sees only what a user would.
+
+import random
+import shapes { Heap, Name, Object, Value }
+
+const name_count = 200
+
+// An object that's being given the names from `next` on.
+type Builder { object: Object, next: Int }
+
+type World { heap: Heap, names: List<Name>, builders: List<Builder> = [], rng: random.Rng }
+
+fn World.new(seed: u64) -> World {
+  var heap = Heap()
+  names = List.filled_by(name_count, i => heap.name("p{i}"))
+  World { heap, names, rng: random.new(seed) }
+}
+
+// Objects start in one of two ways, so that they often compete for what's learned.
+fn World.start(edit self) {
+  @builders.push(Builder { object: @heap.create(), next: @rng.below(2) })
+}
+
+fn World.add(edit self, at: Int, value: Value) {
+  edit builder = @builders[at]
+  @heap.set(builder.object, @names[builder.next], value)
+  builder.next += 1
+}
+
+// The integers take 1, 2, 4 or 8 bytes.
+fn World.any_value(edit self) -> Value {
+  if @rng.below(10) == 0 { :nil } else { :int(1 << [0, 0, 0, 10, 20, 40][@rng.below(6)]) }
+}
+
+// Builds objects in turns, and deletes from them, frees them and compacts along the way.
+fn World.run_any_history(edit self) {
+  for _ in 0..@rng.below(150) {
+    if @builders.is_empty() or @rng.below(10) == 0 { @start() }
+    at = @rng.below(@builders.size)
+    match @rng.below(50) {
+      0..=2 => @heap.delete(@builders[at].object, @names[@rng.below(8)])
+      3..=5 => @heap.free(@builders.remove(at).object)
+      6 => @heap.compact()
+      else => {
+        value = @any_value()
+        @add(at, value)
+      }
+    }
+  }
+}
+
+// The room that README.md allows an object whose fields take this many bytes.
+fn is_snug(room: Int, size: Int) -> Bool { size <= room < size + max(4, size / 4) }
+
+test "after any history, the third of several objects built alike gets its room at once" (
+  seed: u64,
+) {
+  var world = World(seed)
+  world.run_any_history()
+  values = List.filled_by(1 + world.rng.below(40), _ => world.any_value())
+  for earlier in 0..5 {
+    object = world.heap.create()
+    rooms = List.filled_by(values.size, i => {
+      world.heap.set(object, world.names[i], values[i])
+      world.heap.room(object)
+    })
+
+    if earlier >= 2 {
+      layout = world.heap.layout(object) else panic("it has no shape")
+      size = layout.sum(field => field.representation.size())
+      expect rooms.all(room => room == rooms[0]) and is_snug(rooms[0], size)
+    }
+  }
+}
+
+// Every field here takes one byte, so an object needs as many bytes as it has properties.
+test "one huge object gives no other its room, however they take turns" (seed: u64) {
+  var world = World(seed), largest_other = 0
+  huge = world.rng.below(4)
+  for _ in 0..300 {
+    if world.builders.size <= huge or world.rng.below(25) == 0 { world.start() }
+    at = if world.rng.below(2) == 0 {
+      world.builders.size - 1
+    } else {
+      world.rng.below(world.builders.size)
+    }
+
+    limit = if at == huge { name_count } else { 2 + at * 7 % 13 }
+    for _ in 0..1 + world.rng.below(if at == huge { 80 } else { 4 }) {
+      if world.builders[at].next < limit { world.add(at, :int(1)) }
+    }
+
+    if at != huge {
+      object = world.builders[at].object
+      largest_other = max(largest_other, world.heap.property_count(object))
+      expect world.heap.room(object) < largest_other + max(4, largest_other / 4)
+    }
+  }
+}
+
+test "an object's first room is for the smaller of the two before it" (counts: List<u8>) {
+  var world = World(0), sizes = List.filled(2, 1)
+  for count in counts {
+    (object, size) = (world.heap.create(), 1 + Int(count) % 70)
+    world.heap.set(object, world.names[0], :int(1))
+    expect is_snug(world.heap.room(object), min(sizes[sizes.size - 1], sizes[sizes.size - 2]))
+    for name in world.names[1..size] { world.heap.set(object, name, :int(1)) }
+    sizes.push(size)
+  }
+}
