@@ -37,7 +37,7 @@ internal fn narrowest(value: Encoded) -> Representation {
 
 // Returns the narrowest representation that holds this value and all that self does.
 internal fn Representation.widened(self, value: Encoded) -> Representation {
-  claim result.holds(value)
+  claim result.holds(value) and result.covers(self)
   claim every earlier: Encoded {
     if @holds(earlier) { result.holds(earlier) }
   }
@@ -55,7 +55,8 @@ internal fn Representation.widened(self, value: Encoded) -> Representation {
   }
 }
 
-spec fn Representation.covers(self, other: Representation) -> Bool {
+// Whether this holds every value that the other does.
+internal spec fn Representation.covers(self, other: Representation) -> Bool {
   (@kind is none or @kind == other.kind) and @width.bytes >= other.width.bytes
 }
 
@@ -67,6 +68,8 @@ table width_of(word: u64) -> Width {
 }
 
 pub inline fn load(bytes: [u8], at: Size, representation: Representation) -> Encoded {
+  claim value_at(bytes, at, representation) == result
+
   if representation.kind is some(kind) {
     Encoded { kind, word: load_word(bytes, at, representation.width) }
   } else {
@@ -75,6 +78,7 @@ pub inline fn load(bytes: [u8], at: Size, representation: Representation) -> Enc
 }
 
 pub inline fn store(edit bytes: [u8], at: Size, representation: Representation, value: Encoded) {
+  claim if representation.holds(value) { value_at(bytes, at, representation) == value }
   claim if representation.holds(value) { load(bytes, at, representation) == value }
   claim every i in 0..bytes.size {
     if not at <= i < at + representation.size() { bytes[i] == (old bytes)[i] }
@@ -96,6 +100,10 @@ pub inline fn relocate(
   to: Size,
   after: Representation,
 ) {
+  claim if after.covers(before) {
+    value_at(bytes, to, after) == value_at(old bytes, from, before)
+  }
+
   claim if after.covers(before) { load(bytes, to, after) == load(old bytes, from, before) }
   claim every i in 0..bytes.size {
     if not to <= i < to + after.size() { bytes[i] == (old bytes)[i] }
@@ -122,4 +130,43 @@ inline fn store_word(edit bytes: [u8], at: Int, width: Width, word: u64) {
     :four => bytes.store_le32(at, u32(word))
     :eight => bytes.store_le64(at, word)
   }
+}
+
+// What a field's bytes mean, or none if they're out of range or name no kind.
+internal spec fn value_at(bytes: [u8], at: Int, representation: Representation) -> Encoded? {
+  opaque
+  if at < 0 or at + representation.size() > bytes.size { return none }
+  if representation.kind is some(kind) {
+    return Encoded { kind, word: word_at(bytes, at, representation.width) }
+  }
+
+  Encoded { kind: try Kind.all.get(bytes[at]), word: word_at(bytes, at + 1, representation.width) }
+}
+
+spec fn word_at(bytes: [u8], at: Int, width: Width) -> u64 {
+  require 0 <= at and at + width.bytes <= bytes.size
+
+  match width {
+    :one => bytes[at]
+    :two => bytes.load_le16(at)
+    :four => bytes.load_le32(at)
+    :eight => bytes.load_le64(at)
+  }
+}
+
+// A field's value depends on its own bytes alone, wherever they are.
+internal proof fn same_bytes_same_value(
+  a: [u8],
+  from: Int,
+  b: [u8],
+  to: Int,
+  representation: Representation,
+) {
+  require 0 <= from, from + representation.size() <= a.size
+  require 0 <= to, to + representation.size() <= b.size
+  require every i in to..to + representation.size() { b[i] == a[i - to + from] }
+  claim value_at(b, to, representation) == value_at(a, from, representation)
+
+  unfold value_at(a, from, representation)
+  unfold value_at(b, to, representation)
 }
