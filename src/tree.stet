@@ -12,6 +12,8 @@ import ./cache { Cache, Lookup }
 import ./fields { Representation, narrowest }
 import ./values { Encoded, Name, Property, encode, name_at }
 
+part proofs/links
+
 // A shape's id is larger than its parent's.
 pub type ShapeId = u32
 
@@ -65,6 +67,8 @@ pub type Tree {
 }
 
 pub fn Tree.new() -> Tree {
+  claim result.is_linked()
+
   // The root has no field, and nothing reads this one.
   field = Field {
     name: name_at(0),
@@ -99,8 +103,24 @@ pub fn Tree.size(self, shape: ShapeId) -> u32 {
 
 // Returns the shapes that added this one's fields, in the order of those fields.
 pub fn Tree.path(self, shape: ShapeId) -> List<ShapeId> {
+  proved require @is_linked()
+  claim @is_path(result, shape)
+
   var path = List.filled(@field_count(shape), shape)
-  for i in reverse 1..path.size { path[i - 1] = @nodes[path[i]].parent }
+  for i in reverse 1..path.size {
+    invariant path.size == @nodes[shape].field_count
+    invariant path.size == 0 or path[path.size - 1] == shape
+    invariant path.size == 0 or every j in i - 1..path.size {
+      path[j] < @nodes.size and @nodes[path[j]].field_count == j + 1
+    }
+
+    invariant every j in i..path.size {
+      path[j] < @nodes.size and path[j - 1] == @nodes[path[j]].parent
+    }
+
+    path[i - 1] = @nodes[path[i]].parent
+  }
+
   path
 }
 
@@ -111,6 +131,9 @@ pub fn Tree.fields(self, shape: ShapeId) -> List<Field> {
 
 // If the shape has this name, returns the shape that added it.
 pub fn Tree.find(self, shape: ShapeId, name: Name) -> ShapeId? {
+  proved require @is_linked()
+  claim (result else root) == @member(shape, name) and result != root
+
   member = try @members.get((@nodes[shape].branch, name))
 
   // A larger id is further down the branch than the shape is.
@@ -180,6 +203,16 @@ fn Tree.add_child(
   name: Name,
   representation: Representation,
 ) -> ShapeId {
+  proved require @is_linked() and parent < @nodes.size
+  proved require @member(parent, name) == root and not @transitions.has((parent, name))
+  claim @is_linked()
+  claim result == old @nodes.size and @nodes.size == result + 1
+  claim every shape in 0..result {
+    every any_name: Name {
+      @member(shape, any_name) == (old self).member(shape, any_name)
+    }
+  }
+
   if @nodes.size > last_shape { out_of_memory() }
   child = u32(@nodes.size)
   var node = Node {
@@ -193,7 +226,25 @@ fn Tree.add_child(
 
   if node.next_sibling != no_child {
     node.branch = child
-    for above in @path(parent) { @members[(child, @nodes[above].field.name)] = above }
+    path = @path(parent)
+    proof members_are_on_the_path(self, path, parent)
+    for i, above in path {
+      invariant every key: (ShapeId, Name) {
+        member = (old self).member(parent, key.1)
+        @members.get(key)
+          == if key.0 == child and member != root and @nodes[member].field_count <= i {
+            some(member)
+          } else {
+            (old @members).get(key)
+          }
+      }
+
+      @members[(child, @nodes[above].field.name)] = above
+    }
+  }
+
+  prove every any_name: Name {
+    (@members.get((node.branch, any_name)) else root) == (old self).member(parent, any_name)
   }
 
   @members[(node.branch, name)] = child
@@ -288,4 +339,17 @@ pub fn Tree.predict_size(edit self, shape: ShapeId) -> u32 {
   @settle(latest)
   @settle(earlier)
   max(@size(shape), min(@size(latest), @size(earlier)))
+}
+
+// The claims above are written in these terms.
+
+// The shape that `members` says added this name to a shape, or the root if there's none.
+pub spec fn Tree.member(self, shape: Int, name: Name) -> ShapeId {
+  if 0 <= shape < @nodes.size
+      and @members.get((@nodes[shape].branch, name)) is some(member)
+      and member <= shape {
+    member
+  } else {
+    root
+  }
 }
