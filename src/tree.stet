@@ -10,9 +10,10 @@
 
 import ./cache { Cache, Lookup }
 import ./fields { Representation, narrowest }
+import ./layouts { Place, is_orderly, lacks, size_of, widens_to }
 import ./values { Encoded, Name, Property, encode, name_at }
 
-part proofs/links
+part proofs/links, proofs/versions
 
 // A shape's id is larger than its parent's.
 pub type ShapeId = u32
@@ -67,7 +68,7 @@ pub type Tree {
 }
 
 pub fn Tree.new() -> Tree {
-  claim result.is_linked()
+  claim result.is_valid()
 
   // The root has no field, and nothing reads this one.
   field = Field {
@@ -203,15 +204,10 @@ fn Tree.add_child(
   name: Name,
   representation: Representation,
 ) -> ShapeId {
-  proved require @is_linked() and parent < @nodes.size
+  proved require @is_valid() and parent < @nodes.size
   proved require @member(parent, name) == root and not @transitions.has((parent, name))
-  claim @is_linked()
-  claim result == old @nodes.size and @nodes.size == result + 1
-  claim every shape in 0..result {
-    every any_name: Name {
-      @member(shape, any_name) == (old self).member(shape, any_name)
-    }
-  }
+  claim @is_valid() and @grew_from(old self) and @has_fields_of(old self)
+  claim @is_child(result, parent) and @nodes[result].field.name == name
 
   if @nodes.size > last_shape { out_of_memory() }
   child = u32(@nodes.size)
@@ -251,12 +247,25 @@ fn Tree.add_child(
   @transitions[(parent, name)] = child
   @nodes[parent].newest_child = child
   @nodes.push(node)
+  prove every shape in 0..child {
+    every any_name: Name {
+      @member(shape, any_name) == (old self).member(shape, any_name)
+    }
+  }
+
+  prove @is_linked()
+  prove @has_fields_of(old self)
   child
 }
 
 // Makes a shape's last field hold this value too. If that changes the field, the shape and all
 // those below it are unsettled, and their objects are outdated.
 pub fn Tree.widen(edit self, shape: ShapeId, value: Encoded) {
+  proved require @is_valid() and 0 < shape < @nodes.size
+  claim @is_valid() and @grew_from(old self)
+  claim @nodes[shape].field.representation.holds(value)
+  claim every above in 0..shape { @nodes[above].version == (old @nodes)[above].version }
+
   edit node = @nodes[shape]
   before = node.field.representation
   if before.holds(value) { return }
@@ -265,18 +274,65 @@ pub fn Tree.widen(edit self, shape: ShapeId, value: Encoded) {
   @widenings.push(Widening { before, previous: node.last_widening })
   node.last_widening = u32(@widenings.size)
   node.field.representation = before.widened(value)
+  prove every other in 0..@nodes.size {
+    every version: Version {
+      @stored_as(other, version)
+        == if other == shape and version >= @widenings.size {
+          before.widened(value)
+        } else {
+          (old self).stored_as(other, version)
+        }
+    }
+  } by {
+    later_entries_are_ignored(
+      old @widenings,
+      @widenings,
+      (old @nodes)[other].field.representation,
+      (old @nodes)[other].last_widening,
+      version,
+    )
+  }
+
+  proof stays_linked(old self, self)
   @unsettle(shape)
   @cache.clear()
+  proof stays_linked(old self, self)
 }
 
 // It stops at shapes that are already unsettled, so a run of widenings visits each shape once.
 fn Tree.unsettle(edit self, top: ShapeId) {
+  proved require @is_linked() and 0 < top < @nodes.size
+  proved require every shape in 1..@nodes.size {
+    if @is_settled(shape) { @is_settled(@nodes[shape].parent) }
+  }
+
+  claim @only_unsettled(old self, top) and not @is_settled(top)
+  claim every shape in 1..@nodes.size {
+    if @is_settled(shape) { @is_settled(@nodes[shape].parent) }
+  }
+
   var pending: List<ShapeId> = [top]
   while pending.pop() is some(shape) {
+    invariant @only_unsettled(old self, top)
+    invariant every i in 0..pending.size { top <= pending[i] < @nodes.size }
+    invariant every other in 1..@nodes.size {
+      if @is_settled(other) and (other == top or not @is_settled(@nodes[other].parent)) {
+        pending.has(u32(other))
+      }
+    }
+
     if @nodes[shape].version == unsettled { continue }
     @nodes[shape].version = unsettled
     var child = @nodes[shape].newest_child
     while child != no_child {
+      invariant child == no_child or @is_child(child, shape)
+      invariant every i in 0..pending.size { top <= pending[i] < @nodes.size }
+      invariant every other in 1..@nodes.size {
+        if @is_settled(other) and (other == top or not @is_settled(@nodes[other].parent)) {
+          pending.has(u32(other)) or (@nodes[other].parent == shape and other <= child)
+        }
+      }
+
       pending.push(child)
       child = @nodes[child].next_sibling
     }
@@ -286,23 +342,47 @@ fn Tree.unsettle(edit self, top: ShapeId) {
 // Brings the offsets and the version of a shape up to date, along with those of the shapes above
 // it.
 pub fn Tree.settle(edit self, shape: ShapeId) {
+  proved require @is_valid()
+  claim @is_valid() and @grew_from(old self) and @has_fields_of(old self) and @is_settled(shape)
+
   var pending = List<ShapeId>(), above = shape
   while @nodes[above].version == unsettled {
+    invariant (if pending.size == 0 { above } else { pending[0] }) == shape
+    invariant every i in 0..pending.size {
+      not @is_settled(pending[i])
+        and @is_child(pending[i], if i + 1 < pending.size { pending[i + 1] } else { above })
+    }
+
     pending.push(above)
     above = @nodes[above].parent
   }
 
-  for below in reverse pending {
+  spec top = above
+  for _at, below in reverse pending {
+    invariant @has_links_of(old self) and @has_fields_of(old self) and identical(@cache, old @cache)
+    invariant above == (if _at < pending.size { pending[_at] } else { top }) and @is_settled(above)
+    invariant @settled_shapes_are_right()
+    invariant every later in above + 1..@nodes.size {
+      @nodes[later].version == (old @nodes)[later].version
+    }
+
     @nodes[below].field.offset = @size(above)
     @nodes[below].version = max(@nodes[above].version, @nodes[below].last_widening)
     above = below
   }
+
+  proof stays_linked(old self, self)
 }
 
 // Returns how a shape's last field is stored in an object whose layout has this version.
 pub fn Tree.representation_at(self, shape: ShapeId, version: Version) -> Representation {
+  proved require @is_valid()
+  claim result == @stored_as(shape, version)
+
   var representation = @nodes[shape].field.representation, number = @nodes[shape].last_widening
   while number > version {
+    invariant rolled_back(@widenings, representation, number, version) == @stored_as(shape, version)
+
     widening = @widenings[number - 1]
     representation = widening.before
     number = widening.previous
@@ -313,8 +393,13 @@ pub fn Tree.representation_at(self, shape: ShapeId, version: Version) -> Represe
 
 // Returns the bytes that an object uses if its layout has this version.
 pub fn Tree.size_at(self, shape: ShapeId, version: Version) -> Size {
+  proved require @is_valid()
+  claim result == size_of(@layout_at(shape, version))
+
   var size = 0, member = shape
   while member != root {
+    invariant size + size_of(@layout_at(member, version)) == size_of(@layout_at(shape, version))
+
     size += @representation_at(member, version).size()
     member = @parent(member)
   }
@@ -324,17 +409,26 @@ pub fn Tree.size_at(self, shape: ShapeId, version: Version) -> Size {
 
 // Records that an object has gained a property, and so moved from a shape to one of its children.
 pub fn Tree.note_transition(edit self, from: ShapeId, to: ShapeId) {
+  proved require @is_valid()
+  claim @is_valid() and @grew_from(old self) and @has_fields_of(old self)
+
   @nodes[from].trail = to
   @nodes[to].trail = no_child
+  proof stays_linked(old self, self)
 }
 
 // Returns the room to give an object that needs a new block to enter this settled shape. That's the
 // smaller of the sizes that the last two such objects grew to, so it follows a change of habit
 // within two objects, and ignores a single large one.
 pub fn Tree.predict_size(edit self, shape: ShapeId) -> u32 {
+  proved require @is_valid() and @is_settled(shape)
+  claim @is_valid() and @grew_from(old self) and @has_fields_of(old self)
+  claim result >= @end_of(shape)
+
   var latest = shape
   while @nodes[latest].trail != no_child { latest = @nodes[latest].trail }
   earlier = replace(edit @nodes[shape].last_trail_end, latest)
+  proof stays_linked(old self, self)
 
   @settle(latest)
   @settle(earlier)
@@ -352,4 +446,67 @@ pub spec fn Tree.member(self, shape: Int, name: Name) -> ShapeId {
   } else {
     root
   }
+}
+
+pub spec fn Tree.is_valid(self) -> Bool {
+  @is_linked() and @log_is_right() and @settled_shapes_are_right()
+}
+
+pub spec fn Tree.is_settled(self, shape: Int) -> Bool {
+  0 <= shape < @nodes.size and @nodes[shape].version != unsettled
+}
+
+// Where a settled shape's last field ends.
+pub spec fn Tree.end_of(self, shape: Int) -> Int {
+  if 0 < shape < @nodes.size {
+    @nodes[shape].field.offset + @nodes[shape].field.representation.size()
+  } else {
+    0
+  }
+}
+
+// How a shape's last field is stored in a layout that has this version.
+pub spec fn Tree.stored_as(self, shape: Int, version: Version) -> Representation {
+  require 0 <= shape < @nodes.size
+
+  rolled_back(@widenings, @nodes[shape].field.representation, @nodes[shape].last_widening, version)
+}
+
+// The layout of an object that has this shape and this version.
+pub spec fn Tree.layout_at(self, shape: Int, version: Version) -> [Place] {
+  decreases shape
+  claim is_orderly(result)
+
+  if not 0 < shape < @nodes.size or @nodes[shape].parent >= shape { return [] }
+  above = @layout_at(@nodes[shape].parent, version)
+  above + [
+    Place {
+      name: @nodes[shape].field.name,
+      offset: size_of(above),
+      representation: @stored_as(shape, version),
+    },
+  ]
+}
+
+// Whether shapes have only been added and fields widened, and every earlier layout can still be
+// worked out.
+pub spec fn Tree.grew_from(self, before: Tree) -> Bool {
+  @nodes.size >= before.nodes.size
+    and @widenings.size >= before.widenings.size
+    and (every shape in 0..before.nodes.size {
+      (now, was) = (@nodes[shape], before.nodes[shape])
+      now.parent == was.parent
+        and now.field.name == was.field.name
+        and now.field.representation.covers(was.field.representation)
+    })
+    and (every shape in 0..before.nodes.size {
+      every name: Name { @member(shape, name) == before.member(shape, name) }
+    })
+    and every shape in 0..before.nodes.size {
+      every version: Version {
+        if version <= before.widenings.size {
+          @stored_as(shape, version) == before.stored_as(shape, version)
+        }
+      }
+    }
 }
