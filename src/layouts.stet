@@ -24,6 +24,10 @@ pub spec fn lacks(layout: [Place], name: Name) -> Bool {
   every i in 0..layout.size { layout[i].name != name }
 }
 
+pub spec fn have_same_names(a: [Place], b: [Place]) -> Bool {
+  a.size == b.size and every i in 0..a.size { a[i].name == b[i].name }
+}
+
 // Whether the later layout has the same names in the same order, in fields that are no narrower.
 pub spec fn widens_to(earlier: [Place], later: [Place]) -> Bool {
   earlier.size == later.size and every i in 0..earlier.size {

@@ -10,10 +10,10 @@
 
 import ./cache { Cache, Lookup }
 import ./fields { Representation, narrowest }
-import ./layouts { Place, is_orderly, lacks, size_of, widens_to }
+import ./layouts { Place, have_same_names, is_orderly, lacks, size_of, widens_to }
 import ./values { Encoded, Name, Property, encode, name_at }
 
-part proofs/links, proofs/versions
+part proofs/layouts, proofs/links, proofs/versions
 
 // A shape's id is larger than its parent's.
 pub type ShapeId = u32
@@ -127,7 +127,14 @@ pub fn Tree.path(self, shape: ShapeId) -> List<ShapeId> {
 
 // Returns a settled shape's fields, in order.
 pub fn Tree.fields(self, shape: ShapeId) -> List<Field> {
-  @path(shape).map(member => @last_field(member))
+  proved require @is_valid() and @is_settled(shape)
+  claim result.size == @layout_at(shape, latest).size
+  claim every i in 0..result.size { place_of(result[i]) == @layout_at(shape, latest)[i] }
+
+  path = @path(shape)
+  proof members_are_on_the_path(self, path, shape)
+  proof path_gives_the_layout(self, path, shape)
+  path.map(member => @last_field(member))
 }
 
 // If the shape has this name, returns the shape that added it.
@@ -425,17 +432,29 @@ pub fn Tree.predict_size(edit self, shape: ShapeId) -> u32 {
   claim @is_valid() and @grew_from(old self) and @has_fields_of(old self)
   claim result >= @end_of(shape)
 
-  var latest = shape
-  while @nodes[latest].trail != no_child { latest = @nodes[latest].trail }
-  earlier = replace(edit @nodes[shape].last_trail_end, latest)
+  var recent = shape
+  while @nodes[recent].trail != no_child { recent = @nodes[recent].trail }
+  earlier = replace(edit @nodes[shape].last_trail_end, recent)
   proof stays_linked(old self, self)
 
-  @settle(latest)
+  @settle(recent)
   @settle(earlier)
-  max(@size(shape), min(@size(latest), @size(earlier)))
+  max(@size(shape), min(@size(recent), @size(earlier)))
 }
 
 // The claims above are written in these terms.
+
+// No widening comes after this version, so a layout that has it is the latest.
+pub const latest: Version = unsettled
+
+pub spec fn place_of(field: Field) -> Place {
+  Place { name: field.name, offset: field.offset, representation: field.representation }
+}
+
+// Whether an object could have this shape and this version.
+pub spec fn Tree.has_layout(self, shape: ShapeId, version: Version) -> Bool {
+  shape < @nodes.size and version <= @widenings.size
+}
 
 // The shape that `members` says added this name to a shape, or the root if there's none.
 pub spec fn Tree.member(self, shape: Int, name: Name) -> ShapeId {
