@@ -39,9 +39,15 @@ const unused = Entry { shape: no_shape, version: 0, name: 0, lookup: Lookup { ou
 
 pub type Cache { entries: Box<[Entry; capacity]> }
 
-pub fn Cache.new() -> Cache { Cache { entries: Box.of([unused; capacity]) } }
+pub fn Cache.new() -> Cache {
+  claim every key: (ShapeId, Version, Name) { result.remembered(key) is none }
+
+  Cache { entries: Box.of([unused; capacity]) }
+}
 
 pub inline fn Cache.get(self, shape: ShapeId, version: Version, name: Name) -> read Lookup? {
+  claim if shape != no_shape { result == @remembered((shape, version, name)) }
+
   entry = @entries[position(shape, name)]
   if entry.shape == shape and entry.name == name.index and entry.version == version {
     entry.lookup
@@ -51,12 +57,36 @@ pub inline fn Cache.get(self, shape: ShapeId, version: Version, name: Name) -> r
 }
 
 pub fn Cache.put(edit self, shape: ShapeId, version: Version, name: Name, lookup: Lookup) {
+  claim every key: (ShapeId, Version, Name) {
+    if @remembered(key) is some(found) {
+      if key == (shape, version, name) {
+        found == lookup
+      } else {
+        (old self).remembered(key) == found
+      }
+    }
+  }
+
   @entries[position(shape, name)] = Entry { shape, version, name: name.index, lookup }
 }
 
-pub fn Cache.clear(edit self) { @entries.fill(unused) }
+pub fn Cache.clear(edit self) {
+  claim every key: (ShapeId, Version, Name) { @remembered(key) is none }
+
+  @entries.fill(unused)
+}
 
 // The name is added after the hash, so names that were interned together don't collide in a shape.
 inline fn position(shape: ShapeId, name: Name) -> Size {
   (((shape *% 0x9e37_79b1) >> (32 - index_bits)) +% name.index) % capacity
+}
+
+// The lookup that the cache has for a shape, a version and a name.
+pub spec fn Cache.remembered(self, key: (ShapeId, Version, Name)) -> Lookup? {
+  opaque
+  (shape, version, name) = key
+  entry = @entries[position(shape, name)]
+  is_hit =
+    shape != no_shape and (entry.shape, entry.version, entry.name) == (shape, version, name.index)
+  if is_hit { entry.lookup } else { none }
 }

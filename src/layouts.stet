@@ -1,7 +1,7 @@
 // The terms in which claims describe an object's layout. Nothing here is compiled.
 
 import ./fields { Representation }
-import ./values { Name }
+import ./values { Name, Property, encode }
 
 // Where one field is. A layout is a list of these, in the order of an object's properties.
 pub spec data Place { name: Name, offset: Int, representation: Representation }
@@ -32,5 +32,20 @@ pub spec fn have_same_names(a: [Place], b: [Place]) -> Bool {
 pub spec fn widens_to(earlier: [Place], later: [Place]) -> Bool {
   earlier.size == later.size and every i in 0..earlier.size {
     later[i].name == earlier[i].name and later[i].representation.covers(earlier[i].representation)
+  }
+}
+
+// Whether a layout has these properties' names in order, in fields that are wide enough for their
+// values.
+pub spec fn suits(layout: [Place], properties: [Property]) -> Bool {
+  layout.size == properties.size and every i in 0..layout.size {
+    layout[i].name == properties[i].name
+      and layout[i].representation.holds(encode(properties[i].value))
+  }
+}
+
+pub spec fn has_no_name_twice(properties: [Property]) -> Bool {
+  every j in 0..properties.size {
+    every i in 0..j { properties[i].name != properties[j].name }
   }
 }

@@ -10,10 +10,12 @@
 
 import ./cache { Cache, Lookup }
 import ./fields { Representation, narrowest }
-import ./layouts { Place, have_same_names, is_orderly, lacks, size_of, widens_to }
+import ./layouts {
+  Place, have_same_names, is_orderly, has_no_name_twice, lacks, size_of, suits, widens_to,
+}
 import ./values { Encoded, Name, Property, encode, name_at }
 
-part proofs/layouts, proofs/links, proofs/versions
+part proofs/layouts, proofs/links, proofs/lookups, proofs/versions
 
 // A shape's id is larger than its parent's.
 pub type ShapeId = u32
@@ -151,6 +153,11 @@ pub fn Tree.find(self, shape: ShapeId, name: Name) -> ShapeId? {
 // Returns the settled shape that has one more field, which is wide enough for the value. The name
 // has to be one that this shape lacks.
 fn Tree.extend(edit self, shape: ShapeId, name: Name, value: Encoded) -> ShapeId {
+  proved require @is_valid() and @is_settled(shape) and @member(shape, name) == root
+  claim @is_valid() and @grew_from(old self) and @is_current(shape, (old @nodes)[shape].version)
+  claim @is_child(result, shape) and @is_settled(result)
+  claim @nodes[result].field.name == name and @nodes[result].field.representation.holds(value)
+
   child = @transitions.get((shape, name)) else { @add_child(shape, name, narrowest(value)) }
   @widen(child, value)
   @settle(child)
@@ -160,13 +167,29 @@ fn Tree.extend(edit self, shape: ShapeId, name: Name, value: Encoded) -> ShapeId
 // Returns the answer to a recent `look_up` or `look_up_next`, if this layout is still the latest.
 // The shape may be one of the heap's marks, which never has an answer.
 pub inline fn Tree.recall(self, shape: ShapeId, version: Version, name: Name) -> read Lookup? {
+  proved require @is_valid() and shape != 0xffff_ffff
+  claim if result is some(lookup) { @answers(shape, version, name, lookup) }
+
+  proof if @cache.remembered((shape, version, name)) is some(lookup) {
+    lookup_fits_the_layout(self, shape, version, name, lookup)
+  }
+
   @cache.get(shape, version, name)
 }
 
 // Says where a settled shape has this name, if it does.
 pub fn Tree.look_up(edit self, shape: ShapeId, name: Name) -> Lookup {
+  proved require @is_valid() and @is_settled(shape)
+  claim @is_valid() and @grew_from(old self) and @has_fields_of(old self)
+  claim @answers(shape, @nodes[shape].version, name, result) and result.outcome != :addable
+  claim if @member(shape, name) != root {
+    result.outcome == :present
+      and result.representation == @nodes[@member(shape, name)].field.representation
+  }
+
   var lookup = Lookup { outcome: :absent }
   if @find(shape, name) is some(member) {
+    proof member_is_in_place(self, shape, name)
     field = @last_field(member)
     lookup = Lookup {
       outcome: :present,
@@ -175,12 +198,16 @@ pub fn Tree.look_up(edit self, shape: ShapeId, name: Name) -> Lookup {
     }
   }
 
-  @cache.put(shape, @version(shape), name, lookup)
+  @remember(shape, name, lookup)
   lookup
 }
 
 // Says how an object adds a name that its settled shape lacks, with a field that holds the value.
 pub fn Tree.look_up_next(edit self, shape: ShapeId, name: Name, value: Encoded) -> Lookup {
+  proved require @is_valid() and @is_settled(shape) and @member(shape, name) == root
+  claim @is_valid() and @grew_from(old self)
+  claim @answers(shape, (old @nodes)[shape].version, name, result) and result.accepts(value)
+
   next_shape = @extend(shape, name, value)
   field = @last_field(next_shape)
   lookup = Lookup {
@@ -191,15 +218,36 @@ pub fn Tree.look_up_next(edit self, shape: ShapeId, name: Name, value: Encoded) 
     next_version: @version(next_shape),
   }
 
-  @cache.put(shape, @version(shape), name, lookup)
+  @remember(shape, name, lookup)
   lookup
+}
+
+fn Tree.remember(edit self, shape: ShapeId, name: Name, lookup: Lookup) {
+  proved require @is_valid() and @is_settled(shape) and @gives(shape, name, lookup)
+  claim @is_valid() and identical(self, Tree { ..old self, cache: @cache })
+  claim @answers(shape, @nodes[shape].version, name, lookup)
+
+  @cache.put(shape, @version(shape), name, lookup)
+  proof stays_linked(old self, self)
+  proof lookup_fits_the_layout(self, shape, @nodes[shape].version, name, lookup)
 }
 
 // Returns the settled shape for these properties, whose fields are wide enough for their values.
 pub fn Tree.shape_for(edit self, properties: [Property]) -> ShapeId {
+  proved require @is_valid() and has_no_name_twice(properties)
+  claim @is_valid() and @grew_from(old self) and @is_settled(result)
+  claim suits(@layout_at(result, latest), properties)
+
   var shape = root
-  for property in properties {
+  for i, property in properties {
+    invariant @is_valid() and @grew_from(old self) and @is_settled(shape)
+    invariant suits(@layout_at(shape, latest), properties[..i])
+
+    spec (before, parent) = (self, shape)
+    proof layout_has_the_members(self, shape, latest)
     shape = @extend(shape, property.name, encode(property.value))
+    proof layout_only_widens(before, self, parent, latest)
+    proof growth_adds_up(old self, before, self)
   }
 
   shape
@@ -262,6 +310,7 @@ fn Tree.add_child(
 
   prove @is_linked()
   prove @has_fields_of(old self)
+  proof cache_stays_right(old self, self)
   child
 }
 
@@ -379,6 +428,7 @@ pub fn Tree.settle(edit self, shape: ShapeId) {
   }
 
   proof stays_linked(old self, self)
+  proof cache_stays_right(old self, self)
 }
 
 // Returns how a shape's last field is stored in an object whose layout has this version.
@@ -422,6 +472,7 @@ pub fn Tree.note_transition(edit self, from: ShapeId, to: ShapeId) {
   @nodes[from].trail = to
   @nodes[to].trail = no_child
   proof stays_linked(old self, self)
+  proof cache_stays_right(old self, self)
 }
 
 // Returns the room to give an object that needs a new block to enter this settled shape. That's the
@@ -436,6 +487,7 @@ pub fn Tree.predict_size(edit self, shape: ShapeId) -> u32 {
   while @nodes[recent].trail != no_child { recent = @nodes[recent].trail }
   earlier = replace(edit @nodes[shape].last_trail_end, recent)
   proof stays_linked(old self, self)
+  proof cache_stays_right(old self, self)
 
   @settle(recent)
   @settle(earlier)
@@ -468,11 +520,38 @@ pub spec fn Tree.member(self, shape: Int, name: Name) -> ShapeId {
 }
 
 pub spec fn Tree.is_valid(self) -> Bool {
-  @is_linked() and @log_is_right() and @settled_shapes_are_right()
+  @is_linked() and @log_is_right() and @settled_shapes_are_right() and @cache_is_right()
 }
 
 pub spec fn Tree.is_settled(self, shape: Int) -> Bool {
   0 <= shape < @nodes.size and @nodes[shape].version != unsettled
+}
+
+// Whether an object that has this shape and this version is up to date.
+pub spec fn Tree.is_current(self, shape: ShapeId, version: Version) -> Bool {
+  @is_settled(shape) and @nodes[shape].version == version
+}
+
+// Whether a lookup is right for an object that has this shape and this version, and the object is
+// up to date.
+pub spec fn Tree.answers(
+  self,
+  shape: ShapeId,
+  version: Version,
+  name: Name,
+  lookup: Lookup,
+) -> Bool {
+  layout = @layout_at(shape, version)
+  place = Place { name, offset: lookup.offset, representation: lookup.representation }
+  @is_current(shape, version) and match lookup.outcome {
+    :present => any i in 0..layout.size { layout[i] == place }
+    :absent => lacks(layout, name)
+    :addable => lacks(layout, name)
+      and lookup.offset == size_of(layout)
+      and @is_current(lookup.next_shape, lookup.next_version)
+      and @has_layout(lookup.next_shape, lookup.next_version)
+      and @layout_at(lookup.next_shape, lookup.next_version) == layout + [place]
+  }
 }
 
 // Where a settled shape's last field ends.

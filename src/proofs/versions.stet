@@ -119,3 +119,8 @@ spec fn Tree.only_unsettled(self, before: Tree, top: ShapeId) -> Bool {
         or (shape >= top and @nodes[shape] == Node { ..before.nodes[shape], version: unsettled })
     }
 }
+
+pub proof fn growth_adds_up(first: Tree, second: Tree, third: Tree) {
+  require second.grew_from(first), third.grew_from(second)
+  claim third.grew_from(first)
+}
