@@ -43,9 +43,3 @@ pub spec fn suits(layout: [Place], properties: [Property]) -> Bool {
       and layout[i].representation.holds(encode(properties[i].value))
   }
 }
-
-pub spec fn has_no_name_twice(properties: [Property]) -> Bool {
-  every j in 0..properties.size {
-    every i in 0..j { properties[i].name != properties[j].name }
-  }
-}

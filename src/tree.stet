@@ -10,9 +10,8 @@
 
 import ./cache { Cache, Lookup }
 import ./fields { Representation, narrowest }
-import ./layouts {
-  Place, have_same_names, is_orderly, has_no_name_twice, lacks, size_of, suits, widens_to,
-}
+import ./layouts { Place, have_same_names, is_orderly, lacks, size_of, suits, widens_to }
+import ./listings { has_no_name_twice }
 import ./values { Encoded, Name, Property, encode, name_at }
 
 part proofs/layouts, proofs/links, proofs/lookups, proofs/versions

@@ -1,0 +1,32 @@
+// An object as its user sees it: a plain list of properties. Claims compare the heap with this, and
+// nothing here is compiled.
+
+import ./values { Name, Property, Value }
+
+pub spec fn has_no_name_twice(listing: [Property]) -> Bool {
+  every j in 0..listing.size {
+    every i in 0..j { listing[i].name != listing[j].name }
+  }
+}
+
+pub spec fn position_in(listing: [Property], name: Name) -> Int? {
+  listing.find_where(property => property.name == name)
+}
+
+pub spec fn value_in(listing: [Property], name: Name) -> Value? {
+  if position_in(listing, name) is some(i) { listing[i].value } else { none }
+}
+
+// A new property goes last, and an existing one keeps its place.
+pub spec fn after_set(listing: [Property], name: Name, value: Value) -> [Property] {
+  property = Property { name, value }
+  if position_in(listing, name) is some(i) {
+    listing.with_item_at(i, property)
+  } else {
+    listing + [property]
+  }
+}
+
+pub spec fn after_delete(listing: [Property], name: Name) -> [Property] {
+  if position_in(listing, name) is some(i) { listing.without(i) } else { listing }
+}
