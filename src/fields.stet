@@ -84,12 +84,16 @@ pub inline fn store(edit bytes: [u8], at: Size, representation: Representation, 
     if not at <= i < at + representation.size() { bytes[i] == (old bytes)[i] }
   }
 
+  claim keeps_other_fields(old bytes, bytes, at, at + representation.size())
+
   if representation.kind is none {
     bytes[at] = u8(Int(value.kind))
     store_word(edit bytes, at + 1, representation.width, value.word)
   } else {
     store_word(edit bytes, at, representation.width, value.word)
   }
+
+  proof other_fields_are_kept(old bytes, bytes, at, at + representation.size())
 }
 
 // Moves a field's value to its place in a later layout, which may overlap the old one.
@@ -108,6 +112,8 @@ pub inline fn relocate(
   claim every i in 0..bytes.size {
     if not to <= i < to + after.size() { bytes[i] == (old bytes)[i] }
   }
+
+  claim keeps_other_fields(old bytes, bytes, to, to + after.size())
 
   value = load(bytes, from, before)
   store(edit bytes, to, after, value)
@@ -133,7 +139,7 @@ inline fn store_word(edit bytes: [u8], at: Int, width: Width, word: u64) {
 }
 
 // What a field's bytes mean, or none if they're out of range or name no kind.
-internal spec fn value_at(bytes: [u8], at: Int, representation: Representation) -> Encoded? {
+pub spec fn value_at(bytes: [u8], at: Int, representation: Representation) -> Encoded? {
   opaque
   if at < 0 or at + representation.size() > bytes.size { return none }
   if representation.kind is some(kind) {
@@ -155,7 +161,7 @@ spec fn word_at(bytes: [u8], at: Int, width: Width) -> u64 {
 }
 
 // A field's value depends on its own bytes alone, wherever they are.
-internal proof fn same_bytes_same_value(
+pub proof fn same_bytes_same_value(
   a: [u8],
   from: Int,
   b: [u8],
@@ -169,4 +175,36 @@ internal proof fn same_bytes_same_value(
 
   unfold value_at(a, from, representation)
   unfold value_at(b, to, representation)
+}
+
+// Whether any field that's outside start..end has the value that it had.
+pub spec fn keeps_other_fields(before: [u8], after: [u8], start: Int, end: Int) -> Bool {
+  every at: Int {
+    every other: Representation {
+      if at + other.size() <= start or end <= at {
+        value_at(after, at, other) == value_at(before, at, other)
+      }
+    }
+  }
+}
+
+proof fn other_fields_are_kept(before: [u8], after: [u8], start: Int, end: Int) {
+  require after.size == before.size
+  require every i in 0..after.size {
+    if not start <= i < end { after[i] == before[i] }
+  }
+
+  claim keeps_other_fields(before, after, start, end)
+
+  prove every at: Int {
+    every other: Representation {
+      if at + other.size() <= start or end <= at {
+        value_at(after, at, other) == value_at(before, at, other)
+      }
+    }
+  } by {
+    if 0 <= at and at + other.size() <= after.size {
+      same_bytes_same_value(before, at, after, at, other)
+    }
+  }
 }
