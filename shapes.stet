@@ -5,13 +5,18 @@
 
 pub module
 
-import ./src/arena { Arena, Block, SizeClass }
+import ./src/arena { Arena, Block, SizeClass, are_apart }
 import ./src/cache { Lookup }
 import ./src/dictionary { Dictionary }
 import ./src/fields
-import ./src/layouts { changed_only_within, holds_at, size_of, stores, suits }
+import ./src/layouts {
+  changed_only_within, holds_at, same_bytes_same_listing, size_of, stores, suits,
+}
+import ./src/listings { after_delete, after_set, has_no_name_twice, value_in }
 import ./src/tree { ShapeId, Tree, Version, last_shape, latest, root }
 import ./src/values { Encoded, decode, encode }
+
+part src/proofs/heap
 
 pub type Value = values.Value
 pub type Kind = values.Kind
@@ -108,6 +113,34 @@ fn Slot.lay_out(edit self, shapes: Tree, shape: ShapeId, properties: [Property],
   }
 }
 
+// Stores a value where a lookup says. If that adds a field, the block has to have room for it.
+inline fn Slot.write(
+  edit self,
+  lookup: Lookup,
+  value: Encoded,
+  edit bytes: [u8],
+  property: ProofOnly<Property>,
+  shapes: ProofOnly<Tree>,
+) {
+  proved require @is_stored_in(shapes, bytes) and has_no_name_twice(@listing)
+  proved require shapes.answers(@shape, @version, property.name, lookup)
+  proved require value == encode(property.value) and lookup.accepts(value)
+  proved require lookup.outcome != :addable
+    or lookup.offset + lookup.representation.size() <= @block().room()
+  claim identical(self, Slot { ..old self, shape: @shape, version: @version, listing: @listing })
+  claim identical(@listing, after_set(old @listing, property.name, property.value))
+  claim @is_stored_in(shapes, bytes) and shapes.is_current(@shape, @version)
+  claim changed_only_within(old bytes, bytes, @block().start(), @block().end())
+
+  if lookup.outcome == :addable {
+    @shape = lookup.next_shape
+    @version = lookup.next_version
+  }
+
+  @listing = proof_only(after_set(@listing, property.name, property.value))
+  fields.store(edit bytes, @block().start() + lookup.offset, lookup.representation, value)
+}
+
 // Rewrites the fields in their settled shape's latest layout, however many widenings they've
 // missed. The block has to have room for that.
 fn Slot.migrate(edit self, shapes: Tree, edit bytes: [u8]) {
@@ -177,6 +210,13 @@ pub type Heap {
   object_count: Size = 0,
   compactions: Size = 0,
 }
+  claim @tree.is_valid() and @arena.is_valid() and @slots.size <= 1 << 32
+  claim are_sound(@slots, @tree, @arena)
+  claim are_paired(@slots, @dictionaries)
+  claim are_vacant(@slots, @vacant_slots)
+  claim every i in 0..@slots.size {
+    @slots[i].shape <= vacant and @slots[i].deletions <= @deletion_limit
+  }
 
 pub fn Heap.new(deletion_limit: u8 = default_deletion_limit) -> Heap {
   Heap { deletion_limit, tree: Tree(), arena: Arena() }
@@ -192,87 +232,139 @@ pub fn Heap.text(self, name: Name) -> Str { @names.key_at(name.index) }
 
 // Returns a new object with no properties.
 pub fn Heap.create(edit self) -> Object {
+  claim identical(
+    @contents(result),
+    some(Contents { listing: [], is_dictionary: false, deletions: 0 }),
+  )
+  claim (old self).contents(result) is none and not (old self).has_expired(result)
+  claim @changed_only(old self, result)
+
   @object_count += 1
   if @vacant_slots.pop() is some(index) {
     @slots[index].shape = root
+    proof blank_slot_is_sound(@slots[index], @tree, @arena)
     return values.object_at(index, @slots[index].generation)
   }
 
   index = u32.of(@slots.size) else out_of_memory()
   @slots.push(Slot {})
+  proof blank_slot_is_sound(@slots[index], @tree, @arena)
   values.object_at(index, 0)
 }
 
 // Gives an object's memory back for later objects. Those that it refers to aren't freed. From now
 // on, every call but `is_live` panics if it's asked about this object.
 pub fn Heap.free(edit self, object: Object) {
+  claim @has_expired(object) and @changed_only(old self, object)
+
   slot = @slot(object)
   if slot.shape == in_dictionary {
     @dictionaries.swap_remove(slot.address)
     if @dictionaries.get(slot.address) is some(moved) {
       @slots[moved.owner.index].address = slot.address
+      proof {
+        open_slot((old @slots)[moved.owner.index], @tree, @arena)
+        blank_slot_is_sound(@slots[moved.owner.index], @tree, @arena)
+        one_slot_changed(old @slots, @slots, moved.owner.index, @tree, @arena, @arena)
+      }
     }
   } else {
     @arena.release(slot.block())
   }
 
+  spec slots = @slots
   @object_count -= 1
   generation = slot.generation + 1
   @slots[object.index] = Slot { shape: vacant, generation }
   if generation < last_generation { @vacant_slots.push(object.index) }
+  proof blank_slot_is_sound(@slots[object.index], @tree, @arena)
+  proof one_slot_changed(slots, @slots, object.index, @tree, old @arena, @arena)
 }
 
 // Whether an object hasn't been freed.
 pub fn Heap.is_live(self, object: Object) -> Bool {
-  @slots.get(object.index) is some(slot) and slot.generation == object.generation
+  claim result == (@contents(object) is not none)
+  claim if @has_expired(object) { not result }
+
+  @slots.get(object.index) is some(slot)
+    and slot.generation == object.generation
+    and slot.shape != vacant
 }
 
 // Returns a property's value. It edits the heap because an outdated object migrates.
 pub inline fn Heap.get(edit self, object: Object, name: Name) -> Value? {
+  claim identical(result, value_in(@listing_of(object), name))
+  claim @only_touched(old self, object)
+
   slot = @slot(object)
   lookup = @tree.recall(slot.shape, slot.version, name) else return @get_uncached(object, name)
-  @read(slot, lookup)
+  @read(slot, proof_only(name), lookup)
 }
 
 fn Heap.get_uncached(edit self, object: Object, name: Name) -> Value? {
+  proved require @is_live(object)
+  claim identical(result, value_in(@listing_of(object), name))
+  claim @only_touched(old self, object)
+
   slot = @touch(object)
   if slot.shape == in_dictionary { return @dictionary(slot).get(name) }
+  spec before = @tree
   lookup = @tree.look_up(slot.shape, name)
-  @read(slot, lookup)
+  proof tree_grew(@slots, before, @tree, @arena)
+  @read(slot, proof_only(name), lookup)
 }
 
 // Stores a property's value. A new property goes last, and an existing one keeps its place.
 pub inline fn Heap.set(edit self, object: Object, name: Name, value: Value) {
+  claim @was_set(old self, object, name, value)
+
   slot = @slot(object)
   encoded = encode(value)
   if @tree.recall(slot.shape, slot.version, name) is some(lookup) and lookup.accepts(encoded) {
-    @write(object, lookup, encoded)
+    @write(object, lookup, encoded, proof_only(Property { name, value }))
   } else {
     @set_uncached(object, name, value)
   }
 }
 
 fn Heap.set_uncached(edit self, object: Object, name: Name, value: Value) {
+  proved require @is_live(object)
+  claim @was_set(old self, object, name, value)
+
   slot = @touch(object)
   if slot.shape == in_dictionary { return @dictionary(slot).set(name, value) }
 
   encoded = encode(value)
+  spec var before = @tree
   lookup = if @tree.find(slot.shape, name) is some(member) {
     // If the field has to widen, this object is outdated like any other, and a touch migrates it.
     @tree.widen(member, encoded)
+    proof tree_grew(@slots, before, @tree, @arena)
     _ = @touch(object)
+    spec before = @tree
     @tree.look_up(slot.shape, name)
   } else {
     @tree.look_up_next(slot.shape, name, encoded)
   }
 
-  @write(object, lookup, encoded)
+  proof tree_grew(@slots, before, @tree, @arena)
+  @write(object, lookup, encoded, proof_only(Property { name, value }))
 }
 
 // Removes a property and returns its value. The object takes the shape that it would have if it had
 // never had the property, unless this deletion passes the limit. Deleting a missing property
 // doesn't count toward that.
 pub fn Heap.delete(edit self, object: Object, name: Name) -> ignorable Value? {
+  claim identical(result, value_in((old self).listing_of(object), name))
+  claim identical(@listing_of(object), after_delete((old self).listing_of(object), name))
+  claim (old self).contents(object) is some(was) and @contents(object) is some(now) and {
+    is_counted = result is not none and not was.is_dictionary
+    now.is_dictionary == (was.is_dictionary or (is_counted and was.deletions + 1 > @deletion_limit))
+      and (now.is_dictionary or now.deletions == was.deletions + Int(is_counted))
+  }
+
+  claim @changed_only(old self, object) and @is_up_to_date(object)
+
   value = try @get(object, name)
   if @slots[object.index].deletions == @deletion_limit { @make_dictionary(object) }
 
@@ -280,30 +372,50 @@ pub fn Heap.delete(edit self, object: Object, name: Name) -> ignorable Value? {
   if slot.shape == in_dictionary { return @dictionary(slot).delete(name) }
 
   kept = @properties(object).filter(property => property.name != name)
-  @slots[object.index].deletions += 1
+  proof listings.filter_deletes(slot.listing, name)
   @rebuild(object, kept)
+  spec rebuilt = @slots[object.index]
+  @slots[object.index].deletions += 1
+  proof {
+    unfold rebuilt.is_sound(@tree, @arena)
+    unfold @slots[object.index].is_sound(@tree, @arena)
+  }
+
   value
 }
 
 // Switches an object to a private dictionary for good. Do this to one that a script uses as a hash
 // table, since each new list of names adds shapes that no other object will share.
 pub fn Heap.make_dictionary(edit self, object: Object) {
+  claim (old self).contents(object) is some(was)
+    and identical(@contents(object), some(Contents { ..was, is_dictionary: true }))
+  claim @changed_only(old self, object)
+
   if @slot(object).shape == in_dictionary { return }
   dictionary = Dictionary.of(@properties(object))
+  spec touched = self
+  proof open_slot(@slots[object.index], @tree, @arena)
   edit slot = @slots[object.index]
   @arena.release(slot.block())
   slot = Slot { ..slot, shape: in_dictionary, address: u32(@dictionaries.size), class: 0 }
   @dictionaries.push(PrivateDictionary { owner: object, dictionary })
+  proof blank_slot_is_sound(@slots[object.index], @tree, @arena)
+  proof one_slot_changed(touched.slots, @slots, object.index, @tree, touched.arena, @arena)
 }
 
 // Returns an object's properties in the order that they were added.
 pub fn Heap.properties(edit self, object: Object) -> List<Property> {
+  claim identical(result, @listing_of(object)) and has_no_name_twice(result)
+  claim @only_touched(old self, object)
+
   slot = @touch(object)
   if slot.shape == in_dictionary { return @dictionary(slot).properties() }
   slot.properties(@tree, @arena.bytes)
 }
 
 pub fn Heap.property_count(self, object: Object) -> Size {
+  claim result == @listing_of(object).size
+
   slot = @slot(object)
   if slot.shape == in_dictionary { @dictionary(slot).size() } else { @tree.field_count(slot.shape) }
 }
@@ -316,6 +428,8 @@ pub fn Heap.shape_of(self, object: Object) -> Shape? {
 
 // Returns where and how an object keeps each property, or none if it has a private dictionary.
 pub fn Heap.layout(edit self, object: Object) -> List<Field>? {
+  claim @only_touched(old self, object)
+
   slot = @touch(object)
   if slot.shape == in_dictionary { none } else { @tree.fields(slot.shape) }
 }
@@ -325,6 +439,8 @@ pub fn Heap.room(self, object: Object) -> Size { @slot(object).block().room() }
 
 // Whether one of the object's fields has been widened since the object was last touched.
 pub fn Heap.is_outdated(self, object: Object) -> Bool {
+  claim result == not @is_up_to_date(object)
+
   slot = @slot(object)
   slot.shape != in_dictionary and slot.version != @tree.version(slot.shape)
 }
@@ -343,20 +459,67 @@ pub fn Heap.usage(self) -> Usage {
 // need and what was learned, and narrows each field to the values that it holds now. Objects and
 // Names stay valid. It visits every property, and holds the old and new layouts until it ends.
 pub fn Heap.compact(edit self) {
-  var objects = List<Object>()
-  for index, slot in @slots {
-    if slot.shape <= last_shape { objects.push(values.object_at(u32(index), slot.generation)) }
-  }
+  claim every object: Object { identical(@contents(object), (old self).contents(object)) }
+  claim every object: Object { @has_expired(object) == (old self).has_expired(object) }
+  claim every object: Object { @contents(object) is none or @is_up_to_date(object) }
+  claim @deletion_limit == old @deletion_limit
 
   // All the fields are widened before any is written, so that no object ends up outdated.
-  var new_tree = Tree(), new_arena = Arena()
-  new_shapes = objects.map(object => new_tree.shape_for(@properties(object)))
-  for i, object in objects {
-    properties = @properties(object)
-    new_tree.settle(new_shapes[i])
-    edit slot = @slots[object.index]
-    slot.move_to(new_arena.allocate(new_tree.size(new_shapes[i])))
-    slot.lay_out(new_tree, new_shapes[i], properties, edit new_arena.bytes)
+  var new_tree = Tree(), new_shapes = List<ShapeId>()
+  for index in 0..@slots.size {
+    invariant @only_migrated(old self) and new_tree.is_valid() and new_shapes.size == index
+    invariant are_current(@slots[..index], @tree)
+    invariant are_suited(new_tree, new_shapes, (old @slots)[..index])
+
+    if @slots[index].shape > last_shape {
+      new_shapes.push(root)
+      continue
+    }
+
+    object = values.object_at(u32(index), @slots[index].generation)
+    slot = @touch(object)
+    spec before = new_tree
+    shape = new_tree.shape_for(slot.properties(@tree, @arena.bytes))
+    proof stay_suited(before, new_tree, new_shapes, (old @slots)[..index])
+    new_shapes.push(shape)
+  }
+
+  spec touched = self
+  var new_arena = Arena()
+  for index in 0..@slots.size {
+    invariant new_tree.is_valid() and new_arena.is_valid() and @slots.size == touched.slots.size
+    invariant every i in 0..@slots.size {
+      if i < index and touched.slots[i].has_shape() {
+        @slots[i].is_moved(touched.slots[i])
+      } else {
+        identical(@slots[i], touched.slots[i])
+      }
+    }
+
+    invariant are_sound(@slots[..index], new_tree, new_arena)
+      and are_current(@slots[..index], new_tree)
+    invariant are_suited(new_tree, new_shapes, old @slots)
+
+    spec (done, tree_before, arena_before) = (@slots[..index], new_tree, new_arena)
+    proof open_slot(touched.slots[index], @tree, @arena)
+    edit slot = @slots[index]
+    if slot.shape > last_shape {
+      proof blank_slot_is_sound(slot, new_tree, new_arena)
+      continue
+    }
+
+    properties = slot.properties(@tree, @arena.bytes)
+    new_tree.settle(new_shapes[index])
+    proof stay_suited(tree_before, new_tree, new_shapes, old @slots)
+    proof tree_grew(done, tree_before, new_tree, new_arena)
+    slot.move_to(new_arena.allocate(new_tree.size(new_shapes[index])))
+    spec allocated = new_arena
+    slot.lay_out(new_tree, new_shapes[index], properties, edit new_arena.bytes)
+    proof {
+      arena.a_block_is_private(allocated, new_arena, slot.block())
+      unfold slot.is_sound(new_tree, new_arena)
+      one_slot_was_added(done, @slots[..index + 1], new_tree, arena_before, new_arena)
+    }
   }
 
   @tree = new_tree
@@ -366,7 +529,11 @@ pub fn Heap.compact(edit self) {
 
 // Every call that's given an object comes through here before it reads or changes anything.
 inline fn Heap.slot(self, object: Object) -> Slot {
+  claim @is_live(object) and identical(result, @slots[object.index])
+  claim result.is_open(@tree, @arena)
+
   if not @is_live(object) { panic("this object has been freed, or is from another heap") }
+  proof open_slot(@slots[object.index], @tree, @arena)
   @slots[object.index]
 }
 
@@ -374,53 +541,211 @@ fn Heap.dictionary(self, slot: Slot) -> edit Dictionary { @dictionaries[slot.add
 
 // Migrates an object if it's outdated, and returns its slot.
 fn Heap.touch(edit self, object: Object) -> Slot {
+  claim (old self).is_live(object)
+    and @only_moved(old self, object)
+    and @only_touched(old self, object)
+  claim identical(result, @slots[object.index]) and result.is_open(@tree, @arena)
+  claim result.shape == in_dictionary or @tree.is_current(result.shape, result.version)
+
   if @is_outdated(object) { @migrate(object) }
+  proof open_slot(@slots[object.index], @tree, @arena)
   @slots[object.index]
 }
 
 fn Heap.migrate(edit self, object: Object) {
+  proved require @is_live(object) and @slots[object.index].has_shape()
+  claim @only_moved(old self, object)
+  claim @tree.is_current(@slots[object.index].shape, @slots[object.index].version)
+
   shape = @slots[object.index].shape
   @tree.settle(shape)
+  proof tree_grew(@slots, old @tree, @tree, @arena)
   @reserve(object, @tree.size(shape))
+
+  spec before = self
+  proof open_slot(@slots[object.index], @tree, @arena)
   @slots[object.index].migrate(@tree, edit @arena.bytes)
+  proof one_slot_was_written(before.slots, @slots, object.index, @tree, before.arena, @arena)
 }
 
-inline fn Heap.read(self, slot: Slot, lookup: Lookup) -> Value? {
+inline fn Heap.read(self, slot: Slot, name: ProofOnly<Name>, lookup: Lookup) -> Value? {
+  proved require slot.is_sound(@tree, @arena)
+    and @tree.answers(slot.shape, slot.version, name, lookup)
+  claim identical(result, value_in(slot.listing, name))
+
+  proof open_slot(slot, @tree, @arena)
   if lookup.outcome != :present { return none }
   decode(fields.load(@arena.bytes, slot.block().start() + lookup.offset, lookup.representation))
 }
 
 // The object has to be up to date, and the lookup has to accept the value.
-inline fn Heap.write(edit self, object: Object, lookup: Lookup, value: Encoded) {
-  edit slot = @slots[object.index]
-  if lookup.outcome == :addable {
-    if lookup.offset + lookup.representation.size() > slot.block().room() {
-      slot.move_to(@arena.grow(slot.block(), @tree.predict_size(lookup.next_shape)))
-    }
+inline fn Heap.write(
+  edit self,
+  object: Object,
+  lookup: Lookup,
+  value: Encoded,
+  property: ProofOnly<Property>,
+) {
+  proved require @is_live(object) and value == encode(property.value) and lookup.accepts(value)
+  proved require @tree.answers(
+    @slots[object.index].shape,
+    @slots[object.index].version,
+    property.name,
+    lookup,
+  )
+  claim @was_set(old self, object, property.name, property.value)
 
-    @tree.note_transition(slot.shape, lookup.next_shape)
-    slot.shape = lookup.next_shape
-    slot.version = lookup.next_version
+  proof if lookup.outcome == :addable {
+    tree.settled_layout_is_latest(@tree, lookup.next_shape, lookup.next_version)
   }
 
-  fields.store(
-    edit @arena.bytes,
-    slot.block().start() + lookup.offset,
-    lookup.representation,
-    value,
+  if lookup.outcome == :addable { @prepare_to_add(object, lookup) }
+  spec before = self
+  proof open_slot(@slots[object.index], @tree, @arena)
+  proof tree.layout_is_kept(
+    old @tree,
+    @tree,
+    @slots[object.index].shape,
+    @slots[object.index].version,
   )
+  proof if lookup.outcome == :addable {
+    tree.layout_is_kept(old @tree, @tree, lookup.next_shape, lookup.next_version)
+  }
+
+  @slots[object.index].write(lookup, value, edit @arena.bytes, property, proof_only(@tree))
+  proof one_slot_was_written(before.slots, @slots, object.index, @tree, before.arena, @arena)
+}
+
+// Makes room for the field that a lookup adds, and learns from that.
+inline fn Heap.prepare_to_add(edit self, object: Object, lookup: Lookup) {
+  spec end = lookup.offset + lookup.representation.size()
+  proved require @is_live(object) and @slots[object.index].has_shape()
+  proved require @tree.is_settled(lookup.next_shape) and @tree.end_of(lookup.next_shape) == end
+  claim @only_moved(old self, object)
+    and @slots[object.index].version == (old @slots)[object.index].version
+  claim end <= @slots[object.index].block().room()
+
+  slot = @slots[object.index]
+  if lookup.offset + lookup.representation.size() > slot.block().room() {
+    size = @tree.predict_size(lookup.next_shape)
+    proof tree_grew(@slots, old @tree, @tree, @arena)
+    @reserve(object, size)
+  }
+
+  spec before = @tree
+  @tree.note_transition(slot.shape, lookup.next_shape)
+  proof tree_grew(@slots, before, @tree, @arena)
 }
 
 // Gives an object just these properties. Nothing is learned from that, since no script is building
 // an object this way.
 fn Heap.rebuild(edit self, object: Object, properties: [Property]) {
+  proved require @is_live(object)
+    and @slots[object.index].has_shape()
+    and has_no_name_twice(properties)
+  claim (old self).contents(object) is some(was)
+    and identical(@contents(object), some(Contents { ..was, listing: properties }))
+  claim @changed_only(old self, object) and @is_up_to_date(object)
+
   shape = @tree.shape_for(properties)
+  proof tree_grew(@slots, old @tree, @tree, @arena)
   @reserve(object, @tree.size(shape))
+
+  spec before = self
   @slots[object.index].lay_out(@tree, shape, properties, edit @arena.bytes)
+  proof one_slot_was_written(before.slots, @slots, object.index, @tree, before.arena, @arena)
 }
 
 // Moves an object's bytes to a larger block, unless it has this much room already.
 fn Heap.reserve(edit self, object: Object, size: u32) {
+  proved require @is_live(object) and @slots[object.index].has_shape()
+  claim @only_moved(old self, object) and identical(@tree, old @tree)
+  claim @slots[object.index].version == (old @slots)[object.index].version
+  claim size <= @slots[object.index].block().room()
+
   edit slot = @slots[object.index]
-  if size > slot.block().room() { slot.move_to(@arena.grow(slot.block(), size)) }
+  if size <= slot.block().room() { return }
+  spec was = slot
+  proof open_slot(was, @tree, @arena)
+  slot.move_to(@arena.grow(slot.block(), size))
+  proof {
+    same_bytes_same_listing(
+      old @arena.bytes,
+      was.block().start(),
+      @arena.bytes,
+      slot.block().start(),
+      @tree.layout_at(was.shape, was.version),
+      was.listing,
+    )
+    unfold slot.is_sound(@tree, @arena)
+    one_slot_changed(old @slots, @slots, object.index, @tree, old @arena, @arena)
+  }
+}
+
+// The claims on the public methods are written in these terms, which are never compiled.
+
+// All that decides how an object behaves. The deletions stop counting once it's a dictionary.
+pub spec data Contents { listing: List<Property>, is_dictionary: Bool, deletions: Int }
+
+// An object's contents, or none if it isn't live.
+pub spec fn Heap.contents(self, object: Object) -> Contents? {
+  slot = try @slots.get(object.index)
+  if slot.generation != object.generation or slot.shape == vacant { return none }
+  if slot.shape == in_dictionary and slot.address < @dictionaries.size {
+    Contents {
+      listing: @dictionaries[slot.address].dictionary.listing,
+      is_dictionary: true,
+      deletions: slot.deletions,
+    }
+  } else {
+    Contents { listing: slot.listing, is_dictionary: false, deletions: slot.deletions }
+  }
+}
+
+// An object's properties, in order.
+pub spec fn Heap.listing_of(self, object: Object) -> [Property] {
+  if @contents(object) is some(contents) { contents.listing } else { [] }
+}
+
+// Whether a handle's slot has moved on to a later generation.
+pub spec fn Heap.has_expired(self, object: Object) -> Bool {
+  object.index < @slots.size and object.generation < @slots[object.index].generation
+}
+
+// Whether every other object has the contents that it had, and every freed one is still freed.
+pub spec fn Heap.changed_only(self, before: Heap, object: Object) -> Bool {
+  @deletion_limit == before.deletion_limit
+    and (every other: Object {
+      other == object or identical(@contents(other), before.contents(other))
+    })
+    and every other: Object {
+      if before.has_expired(other) { @has_expired(other) }
+    }
+}
+
+// Whether no object's contents have changed, and this one is up to date.
+pub spec fn Heap.only_touched(self, before: Heap, object: Object) -> Bool {
+  @changed_only(before, object)
+    and identical(@contents(object), before.contents(object))
+    and @is_up_to_date(object)
+    and every other: Object {
+      if before.is_up_to_date(other) { @is_up_to_date(other) }
+    }
+}
+
+// Whether one property has been set, nothing else has changed, and its object is up to date.
+pub spec fn Heap.was_set(self, before: Heap, object: Object, name: Name, value: Value) -> Bool {
+  before.contents(object) is some(was)
+    and identical(
+      @contents(object),
+      some(Contents { ..was, listing: after_set(was.listing, name, value) }),
+    )
+    and @changed_only(before, object)
+    and @is_up_to_date(object)
+}
+
+pub spec fn Heap.is_up_to_date(self, object: Object) -> Bool {
+  @contents(object) is some(contents)
+    and (contents.is_dictionary
+      or @tree.is_current(@slots[object.index].shape, @slots[object.index].version))
 }

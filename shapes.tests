@@ -197,6 +197,13 @@ test "every call panics on a freed object, and doesn't reach the one that has it
   }
 }
 
+test "a vacant slot isn't live, even for another heap's handle that has its generation" {
+  var heap = Heap(), other = Heap()
+  heap.free(heap.create())
+  other.free(other.create())
+  expect not heap.is_live(other.create())
+}
+
 test "a slot is retired before its generation can wrap around" {
   var heap = Heap()
   first = heap.create()

@@ -30,3 +30,12 @@ pub spec fn after_set(listing: [Property], name: Name, value: Value) -> [Propert
 pub spec fn after_delete(listing: [Property], name: Name) -> [Property] {
   if position_in(listing, name) is some(i) { listing.without(i) } else { listing }
 }
+
+pub proof fn filter_deletes(listing: [Property], name: Name) {
+  require has_no_name_twice(listing)
+  decreases listing.size
+  claim identical(listing.filter(property => property.name != name), after_delete(listing, name))
+  claim has_no_name_twice(after_delete(listing, name))
+
+  if listing.size > 0 { filter_deletes(listing[..listing.size - 1], name) }
+}

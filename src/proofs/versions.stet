@@ -98,7 +98,7 @@ proof fn stays_linked(before: Tree, after: Tree) {
 }
 
 // Whether no field has widened, and no settled shape has changed.
-spec fn Tree.has_fields_of(self, before: Tree) -> Bool {
+pub spec fn Tree.has_fields_of(self, before: Tree) -> Bool {
   @nodes.size >= before.nodes.size
     and identical(@widenings, before.widenings)
     and every shape in 0..before.nodes.size {
