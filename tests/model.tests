@@ -2,7 +2,7 @@
 // written from SPEC.md, and calls none of the package's code.
 
 import random
-import shapes { Heap, Name, Object, Value }
+import shapes { Heap, Name, Object, Shape, Value }
 
 // Picks one of a world's names.
 type Key = u8
@@ -45,6 +45,9 @@ type World {
   freed: List<Object> = [],
   // A field is known by the names that lead up to it and include its own.
   fields: Map<List<Name>, Need> = Map(),
+  // The shape that each list of names has had since the last compaction, and those from before it.
+  shapes: Map<List<Name>, Shape> = Map(),
+  dropped_shapes: List<Shape> = [],
 }
 
 // Unlike `==`, this tells 0.0 from -0.0, and finds a NaN the same as itself.
@@ -142,6 +145,8 @@ fn World.delete(edit self, at: Int, name: Name) {
 fn World.compact(edit self) {
   @heap.compact()
   @fields.clear()
+  @dropped_shapes.extend(@shapes.values())
+  @shapes.clear()
   for at in 0..@objects.size {
     for position in 0..@objects[at].properties.size { @note_given(at, position) }
   }
@@ -207,11 +212,13 @@ fn World.check_layout(edit self, at: Int) {
 }
 
 // This touches no object, so outdated ones stay that way.
-fn World.check_sharing(self) {
+fn World.check_sharing(edit self) {
   for one in @objects {
     expect @heap.property_count(one.object) == one.properties.size
     expect (@heap.shape_of(one.object) is none) == one.is_dictionary
-    if one.is_dictionary { continue }
+    shape = @heap.shape_of(one.object) else continue
+    first_seen = @shapes.get_or_insert(one.names(), shape)
+    expect shape == first_seen and not @dropped_shapes.has(shape)
     for other in @objects {
       is_shared = @heap.shape_of(one.object) == @heap.shape_of(other.object)
       expect is_shared == (not other.is_dictionary and one.names() == other.names())
