@@ -214,16 +214,25 @@ pub type Heap {
   claim are_sound(@slots, @tree, @arena)
   claim are_paired(@slots, @dictionaries)
   claim are_vacant(@slots, @vacant_slots)
+  claim every i, entry in @names.entry_list() { entry.value.index == i }
   claim every i in 0..@slots.size {
     @slots[i].shape <= vacant and @slots[i].deletions <= @deletion_limit
   }
 
 pub fn Heap.new(deletion_limit: u8 = default_deletion_limit) -> Heap {
+  claim result.deletion_limit == deletion_limit
+  claim every object: Object { result.contents(object) is none }
+
   Heap { deletion_limit, tree: Tree(), arena: Arena() }
 }
 
 // Returns the one Name for this text. Do it once for each name in a script, and not at each access.
 pub fn Heap.name(edit self, text: Str) -> Name {
+  claim @text(result) == text
+  claim if (old @names).get(text) is some(known) { result == known }
+  claim (old @names).entry_list().is_prefix_of(@names.entry_list())
+  claim identical(self, Heap { ..old self, names: @names })
+
   next = values.name_at(u32.of(@names.size) else out_of_memory())
   @names.get_or_insert(text, next)
 }
@@ -422,15 +431,35 @@ pub fn Heap.property_count(self, object: Object) -> Size {
 
 // Returns an object's shape, or none if it has a private dictionary.
 pub fn Heap.shape_of(self, object: Object) -> Shape? {
+  claim @contents(object) is some(contents) and (result is none) == contents.is_dictionary
+
   id = @slot(object).shape
   if id == in_dictionary { none } else { Shape { id, compactions: @compactions } }
 }
 
 // Returns where and how an object keeps each property, or none if it has a private dictionary.
 pub fn Heap.layout(edit self, object: Object) -> List<Field>? {
+  claim @contents(object) is some(contents) and (result is none) == contents.is_dictionary
+  claim if result is some(found) { found.size == @listing_of(object).size }
+
+  // The fields are in the properties' order, within the object's room, and never overlap.
+  claim if result is some(found) {
+    every j, field in found {
+      field.name == @listing_of(object)[j].name
+        and field.offset + field.representation.size() <= @room(object)
+        and every i in 0..j {
+          found[i].offset + found[i].representation.size() <= field.offset
+        }
+    }
+  }
+
   claim @only_touched(old self, object)
 
   slot = @touch(object)
+  proof if slot.has_shape() {
+    tree.settled_layout_is_latest(@tree, slot.shape, slot.version)
+  }
+
   if slot.shape == in_dictionary { none } else { @tree.fields(slot.shape) }
 }
 
@@ -680,6 +709,22 @@ fn Heap.reserve(edit self, object: Object, size: u32) {
     unfold slot.is_sound(@tree, @arena)
     one_slot_changed(old @slots, @slots, object.index, @tree, old @arena, @arena)
   }
+}
+
+// Two objects that aren't dictionaries share a shape just if they have the same names in the same
+// order, whatever their values are and however they came by them.
+pub proof fn objects_built_alike_share_a_shape(heap: Heap, a: Object, b: Object) {
+  require heap.contents(a) is some(contents) and not contents.is_dictionary
+  require heap.contents(b) is some(contents) and not contents.is_dictionary
+
+  spec (left, right) = (heap.listing_of(a), heap.listing_of(b))
+  claim (heap.shape_of(a) == heap.shape_of(b))
+    == (left.size == right.size and every i in 0..left.size { left[i].name == right[i].name })
+
+  (one, other) = (heap.slots[a.index], heap.slots[b.index])
+  open_slot(one, heap.tree, heap.arena)
+  open_slot(other, heap.tree, heap.arena)
+  tree.names_decide_the_shape(heap.tree, one.shape, one.version, other.shape, other.version)
 }
 
 // The claims on the public methods are written in these terms, which are never compiled.
