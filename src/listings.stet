@@ -39,3 +39,13 @@ pub proof fn filter_deletes(listing: [Property], name: Name) {
 
   if listing.size > 0 { filter_deletes(listing[..listing.size - 1], name) }
 }
+
+pub proof fn set_keeps_other_values(listing: [Property], name: Name, value: Value, other: Name) {
+  claim other == name
+    or identical(value_in(after_set(listing, name, value), other), value_in(listing, other))
+}
+
+pub proof fn delete_keeps_other_values(listing: [Property], name: Name, other: Name) {
+  claim other == name
+    or identical(value_in(after_delete(listing, name), other), value_in(listing, other))
+}
