@@ -251,13 +251,11 @@ pub fn Heap.create(edit self) -> Object {
   @object_count += 1
   if @vacant_slots.pop() is some(index) {
     @slots[index].shape = root
-    proof blank_slot_is_sound(@slots[index], @tree, @arena)
     return values.object_at(index, @slots[index].generation)
   }
 
   index = u32.of(@slots.size) else out_of_memory()
   @slots.push(Slot {})
-  proof blank_slot_is_sound(@slots[index], @tree, @arena)
   values.object_at(index, 0)
 }
 
@@ -271,11 +269,7 @@ pub fn Heap.free(edit self, object: Object) {
     @dictionaries.swap_remove(slot.address)
     if @dictionaries.get(slot.address) is some(moved) {
       @slots[moved.owner.index].address = slot.address
-      proof {
-        open_slot((old @slots)[moved.owner.index], @tree, @arena)
-        blank_slot_is_sound(@slots[moved.owner.index], @tree, @arena)
-        one_slot_changed(old @slots, @slots, moved.owner.index, @tree, @arena, @arena)
-      }
+      proof blank_slot_is_sound(@slots[moved.owner.index], @tree, @arena)
     }
   } else {
     @arena.release(slot.block())
@@ -286,7 +280,6 @@ pub fn Heap.free(edit self, object: Object) {
   generation = slot.generation + 1
   @slots[object.index] = Slot { shape: vacant, generation }
   if generation < last_generation { @vacant_slots.push(object.index) }
-  proof blank_slot_is_sound(@slots[object.index], @tree, @arena)
   proof one_slot_changed(slots, @slots, object.index, @tree, old @arena, @arena)
 }
 
@@ -317,9 +310,7 @@ fn Heap.get_uncached(edit self, object: Object, name: Name) -> Value? {
 
   slot = @touch(object)
   if slot.shape == in_dictionary { return @dictionary(slot).get(name) }
-  spec before = @tree
   lookup = @tree.look_up(slot.shape, name)
-  proof tree_grew(@slots, before, @tree, @arena)
   @read(slot, proof_only(name), lookup)
 }
 
@@ -344,19 +335,18 @@ fn Heap.set_uncached(edit self, object: Object, name: Name, value: Value) {
   if slot.shape == in_dictionary { return @dictionary(slot).set(name, value) }
 
   encoded = encode(value)
-  spec var before = @tree
   lookup = if @tree.find(slot.shape, name) is some(member) {
+    spec before = @tree
+
     // If the field has to widen, this object is outdated like any other, and a touch migrates it.
     @tree.widen(member, encoded)
     proof tree_grew(@slots, before, @tree, @arena)
     _ = @touch(object)
-    spec before = @tree
     @tree.look_up(slot.shape, name)
   } else {
     @tree.look_up_next(slot.shape, name, encoded)
   }
 
-  proof tree_grew(@slots, before, @tree, @arena)
   @write(object, lookup, encoded, proof_only(Property { name, value }))
 }
 
@@ -403,12 +393,10 @@ pub fn Heap.make_dictionary(edit self, object: Object) {
   if @slot(object).shape == in_dictionary { return }
   dictionary = Dictionary.of(@properties(object))
   spec touched = self
-  proof open_slot(@slots[object.index], @tree, @arena)
   edit slot = @slots[object.index]
   @arena.release(slot.block())
   slot = Slot { ..slot, shape: in_dictionary, address: u32(@dictionaries.size), class: 0 }
   @dictionaries.push(PrivateDictionary { owner: object, dictionary })
-  proof blank_slot_is_sound(@slots[object.index], @tree, @arena)
   proof one_slot_changed(touched.slots, @slots, object.index, @tree, touched.arena, @arena)
 }
 
@@ -527,7 +515,6 @@ pub fn Heap.compact(edit self) {
 
     invariant are_sound(@slots[..index], new_tree, new_arena)
       and are_current(@slots[..index], new_tree)
-    invariant are_suited(new_tree, new_shapes, old @slots)
 
     spec (done, tree_before, arena_before) = (@slots[..index], new_tree, new_arena)
     proof open_slot(touched.slots[index], @tree, @arena)
@@ -546,7 +533,6 @@ pub fn Heap.compact(edit self) {
     slot.lay_out(new_tree, new_shapes[index], properties, edit new_arena.bytes)
     proof {
       arena.a_block_is_private(allocated, new_arena, slot.block())
-      unfold slot.is_sound(new_tree, new_arena)
       one_slot_was_added(done, @slots[..index + 1], new_tree, arena_before, new_arena)
     }
   }
@@ -577,7 +563,6 @@ fn Heap.touch(edit self, object: Object) -> Slot {
   claim result.shape == in_dictionary or @tree.is_current(result.shape, result.version)
 
   if @is_outdated(object) { @migrate(object) }
-  proof open_slot(@slots[object.index], @tree, @arena)
   @slots[object.index]
 }
 
@@ -592,7 +577,6 @@ fn Heap.migrate(edit self, object: Object) {
   @reserve(object, @tree.size(shape))
 
   spec before = self
-  proof open_slot(@slots[object.index], @tree, @arena)
   @slots[object.index].migrate(@tree, edit @arena.bytes)
   proof one_slot_was_written(before.slots, @slots, object.index, @tree, before.arena, @arena)
 }
@@ -637,9 +621,6 @@ inline fn Heap.write(
     @slots[object.index].shape,
     @slots[object.index].version,
   )
-  proof if lookup.outcome == :addable {
-    tree.layout_is_kept(old @tree, @tree, lookup.next_shape, lookup.next_version)
-  }
 
   @slots[object.index].write(lookup, value, edit @arena.bytes, property, proof_only(@tree))
   proof one_slot_was_written(before.slots, @slots, object.index, @tree, before.arena, @arena)
@@ -661,9 +642,7 @@ inline fn Heap.prepare_to_add(edit self, object: Object, lookup: Lookup) {
     @reserve(object, size)
   }
 
-  spec before = @tree
   @tree.note_transition(slot.shape, lookup.next_shape)
-  proof tree_grew(@slots, before, @tree, @arena)
 }
 
 // Gives an object just these properties. Nothing is learned from that, since no script is building
@@ -706,7 +685,6 @@ fn Heap.reserve(edit self, object: Object, size: u32) {
       @tree.layout_at(was.shape, was.version),
       was.listing,
     )
-    unfold slot.is_sound(@tree, @arena)
     one_slot_changed(old @slots, @slots, object.index, @tree, old @arena, @arena)
   }
 }

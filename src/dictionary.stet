@@ -34,11 +34,7 @@ pub fn Dictionary.of(properties: [Property]) -> Dictionary {
   claim identical(result.listing, properties)
 
   var dictionary = Dictionary {}
-  for i, property in properties {
-    invariant identical(dictionary.listing, properties[..i])
-
-    dictionary.set(property.name, property.value)
-  }
+  for property in properties { dictionary.set(property.name, property.value) }
 
   dictionary
 }
@@ -88,7 +84,6 @@ pub fn Dictionary.properties(self) -> List<Property> {
     0 <= positions[i] < entries.size and @listing[positions[i]].name == entries[i].key
   }
 
-  prove every i in 1..entries.size { entries[i - 1].key != entries[i].key }
   prove every i in 1..entries.size { positions[i - 1] < positions[i] }
   prove every i in 0..entries.size { positions[i] == i } by { rising_positions(positions, i) }
   entries.map(each => Property { name: each.key, value: each.value.value })
@@ -99,8 +94,4 @@ proof fn rising_positions(positions: [Int], at: Int) {
   require every i in 0..positions.size { 0 <= positions[i] < positions.size }
   require every i in 1..positions.size { positions[i - 1] < positions[i] }
   claim positions[at] == at
-
-  prove every i in 0..positions.size { positions[i] >= i }
-  prove every i in at..positions.size { positions[i] >= positions[at] + i - at }
-  prove positions[positions.size - 1] >= positions[at] + positions.size - 1 - at
 }

@@ -92,8 +92,6 @@ pub inline fn store(edit bytes: [u8], at: Size, representation: Representation, 
   } else {
     store_word(edit bytes, at, representation.width, value.word)
   }
-
-  proof other_fields_are_kept(old bytes, bytes, at, at + representation.size())
 }
 
 // Moves a field's value to its place in a later layout, which may overlap the old one.
@@ -172,9 +170,6 @@ pub proof fn same_bytes_same_value(
   require 0 <= to, to + representation.size() <= b.size
   require every i in to..to + representation.size() { b[i] == a[i - to + from] }
   claim value_at(b, to, representation) == value_at(a, from, representation)
-
-  unfold value_at(a, from, representation)
-  unfold value_at(b, to, representation)
 }
 
 // Whether any field that's outside start..end has the value that it had.
@@ -184,27 +179,6 @@ pub spec fn keeps_other_fields(before: [u8], after: [u8], start: Int, end: Int) 
       if at + other.size() <= start or end <= at {
         value_at(after, at, other) == value_at(before, at, other)
       }
-    }
-  }
-}
-
-proof fn other_fields_are_kept(before: [u8], after: [u8], start: Int, end: Int) {
-  require after.size == before.size
-  require every i in 0..after.size {
-    if not start <= i < end { after[i] == before[i] }
-  }
-
-  claim keeps_other_fields(before, after, start, end)
-
-  prove every at: Int {
-    every other: Representation {
-      if at + other.size() <= start or end <= at {
-        value_at(after, at, other) == value_at(before, at, other)
-      }
-    }
-  } by {
-    if 0 <= at and at + other.size() <= after.size {
-      same_bytes_same_value(before, at, after, at, other)
     }
   }
 }

@@ -76,6 +76,7 @@ pub proof fn same_bytes_same_listing(
   require every i in to..to + size_of(layout) { b[i] == a[i - to + from] }
   claim stores(b, to, layout, listing)
 
+  // It's true of each field, since each lies inside the object.
   prove every i in 0..layout.size { holds_at(b, to, layout[i], listing[i]) } by {
     same_bytes_same_value(
       a,

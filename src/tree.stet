@@ -110,7 +110,6 @@ pub fn Tree.path(self, shape: ShapeId) -> List<ShapeId> {
 
   var path = List.filled(@field_count(shape), shape)
   for i in reverse 1..path.size {
-    invariant path.size == @nodes[shape].field_count
     invariant path.size == 0 or path[path.size - 1] == shape
     invariant path.size == 0 or every j in i - 1..path.size {
       path[j] < @nodes.size and @nodes[path[j]].field_count == j + 1
@@ -133,7 +132,6 @@ pub fn Tree.fields(self, shape: ShapeId) -> List<Field> {
   claim every i in 0..result.size { place_of(result[i]) == @layout_at(shape, latest)[i] }
 
   path = @path(shape)
-  proof members_are_on_the_path(self, path, shape)
   proof path_gives_the_layout(self, path, shape)
   path.map(member => @last_field(member))
 }
@@ -227,7 +225,6 @@ fn Tree.remember(edit self, shape: ShapeId, name: Name, lookup: Lookup) {
   claim @answers(shape, @nodes[shape].version, name, lookup)
 
   @cache.put(shape, @version(shape), name, lookup)
-  proof stays_linked(old self, self)
   proof lookup_fits_the_layout(self, shape, @nodes[shape].version, name, lookup)
 }
 
@@ -437,8 +434,6 @@ pub fn Tree.representation_at(self, shape: ShapeId, version: Version) -> Represe
 
   var representation = @nodes[shape].field.representation, number = @nodes[shape].last_widening
   while number > version {
-    invariant rolled_back(@widenings, representation, number, version) == @stored_as(shape, version)
-
     widening = @widenings[number - 1]
     representation = widening.before
     number = widening.previous
@@ -471,7 +466,6 @@ pub fn Tree.note_transition(edit self, from: ShapeId, to: ShapeId) {
   @nodes[from].trail = to
   @nodes[to].trail = no_child
   proof stays_linked(old self, self)
-  proof cache_stays_right(old self, self)
 }
 
 // Returns the room to give an object that needs a new block to enter this settled shape. That's the

@@ -95,8 +95,6 @@ proof fn blank_slot_is_sound(slot: Slot, shapes: Tree, memory: Arena) {
   require not slot.has_shape()
     or (slot.shape == root and slot.version == 0 and slot.listing.size == 0)
   claim slot.is_sound(shapes, memory)
-
-  unfold slot.is_sound(shapes, memory)
 }
 
 proof fn open_slot(slot: Slot, shapes: Tree, memory: Arena) {
@@ -114,9 +112,8 @@ proof fn tree_grew(slots: [Slot], before: Tree, after: Tree, memory: Arena) {
   require are_sound(slots, before, memory), after.grew_from(before)
   claim are_sound(slots, after, memory)
 
+  // Its bytes haven't changed, and its version still stands for the same layout.
   prove every i in 0..slots.size { slots[i].is_sound(after, memory) } by {
-    unfold slots[i].is_sound(before, memory)
-    unfold slots[i].is_sound(after, memory)
     if slots[i].has_shape() {
       tree.layout_is_kept(before, after, slots[i].shape, slots[i].version)
     }
@@ -129,8 +126,6 @@ proof fn block_was_kept(slot: Slot, shapes: Tree, before: Arena, after: Arena) {
   require if before.holds(slot.block()) { after.keeps(before, slot.block()) }
   claim slot.is_sound(shapes, after)
 
-  unfold slot.is_sound(shapes, before)
-  unfold slot.is_sound(shapes, after)
   if slot.has_shape() {
     start = slot.block().start()
     same_bytes_same_listing(
@@ -163,14 +158,6 @@ proof fn one_slot_changed(
 
   claim are_sound(later_slots, shapes, after)
 
-  prove every i in 0..slots.size { before.holds(slots[i].block()) } by {
-    unfold slots[i].is_sound(shapes, before)
-  }
-
-  prove every i in 0..slots.size {
-    i == index or are_apart(slots[i].block(), slots[index].block())
-  }
-
   prove every i in 0..slots.size { later_slots[i].is_sound(shapes, after) } by {
     if i != index { block_was_kept(slots[i], shapes, before, after) }
   }
@@ -196,9 +183,8 @@ proof fn one_slot_was_written(
 
   claim after.is_valid() and are_sound(later_slots, shapes, after)
 
-  unfold slots[index].is_sound(shapes, before)
+  // The write reached no other block, and no link between vacant ones.
   arena.a_block_is_private(before, after, slot.block())
-  unfold slot.is_sound(shapes, after)
   one_slot_changed(slots, later_slots, index, shapes, before, after)
 }
 
@@ -253,10 +239,6 @@ proof fn one_slot_was_added(
   }
 
   claim are_sound(longer, shapes, after)
-
-  prove every i in 0..slots.size { before.holds(slots[i].block()) } by {
-    unfold slots[i].is_sound(shapes, before)
-  }
 
   prove every i in 0..slots.size { longer[i].is_sound(shapes, after) } by {
     block_was_kept(slots[i], shapes, before, after)

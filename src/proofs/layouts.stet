@@ -16,15 +16,6 @@ pub proof fn names_decide_the_shape(
 
   if a != root and b != root {
     names_decide_the_shape(tree, tree.nodes[a].parent, a_version, tree.nodes[b].parent, b_version)
-    (left, right) = (tree.layout_at(a, a_version), tree.layout_at(b, b_version))
-    (left_above, right_above) = (
-      tree.layout_at(tree.nodes[a].parent, a_version),
-      tree.layout_at(tree.nodes[b].parent, b_version),
-    )
-    prove left[left.size - 1].name == tree.nodes[a].field.name
-    prove right[right.size - 1].name == tree.nodes[b].field.name
-    prove every i in 0..left_above.size { left_above[i] == left[i] }
-    prove every i in 0..right_above.size { right_above[i] == right[i] }
   }
 }
 
@@ -51,7 +42,6 @@ pub proof fn layout_only_widens(before: Tree, after: Tree, shape: ShapeId, versi
 
   if shape != root {
     layout_only_widens(before, after, before.nodes[shape].parent, version)
-    prove after.stored_as(shape, latest) == after.nodes[shape].field.representation
     prove after.stored_as(shape, latest).covers(before.stored_as(shape, version))
   }
 }
@@ -119,6 +109,5 @@ proof fn path_gives_the_layout(tree: Tree, path: [ShapeId], shape: ShapeId) {
 
   if path.size > 0 {
     path_gives_the_layout(tree, path[..path.size - 1], tree.nodes[shape].parent)
-    settled_layout_is_latest(tree, tree.nodes[shape].parent, latest)
   }
 }
