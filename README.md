@@ -50,7 +50,7 @@ demo/main.stet is a longer tour. Build and run it with `stet build demo/main.ste
 | `:symbol(name)`, `:object(object)` | the first 256 | the first 65,536 | the rest | an object that reuses a freed one's index |
 | `:foreign(id)`, for a string or a closure that you keep | fits a u8 | a u16 | a u32 | the rest |
 
-A field that has held two kinds of value takes one more byte, so an integer never turns into a float. Each object also has a slot of 16 bytes. When an object needs more room, it gets the smaller of the sizes that the last two objects at that shape grew to. So from the third on, objects that are built alike, one after another, are allocated once.
+A field that has held two kinds of value takes one more byte, so an integer never turns into a float. Each object also has a slot of 16 bytes. When an object needs more room to enter a shape, it gets the smaller of two sizes: what the last object in that shape grew to, and what that was when an object last needed room there. So from the third on, objects that are built alike, one after another, are allocated once. One huge object gives no other its room, but two can, however far apart they were built.
 
 ## Speed and memory
 These are for a million objects with eight small integers each. Build bench/main.stet as you would the demo to time them yourself.
@@ -63,10 +63,26 @@ These are for a million objects with eight small integers each. Build bench/main
 Migrating one of those takes 80 ns, and deleting a property 220 ns. Both take time in proportion to the object's properties, as does widening a field that the object already has. So widening each of 10,000 fields of one object in turn takes about a second. Each new list of names also adds a shape, of some 200 bytes, which stays until `compact`. Call `make_dictionary` on an object that a script uses as a hash table, and it has neither cost.
 
 ## What's proved
-- Every value comes back the same from the kind and the word that it's stored as.
-- A field that's wide enough for a value reads back what was stored, and storing changes no byte outside the field.
-- A new field is the narrowest that holds its value. A widened one is the narrowest that holds the new value and all that it could hold before.
-- Moving one field into a representation that's at least as wide keeps its value, even if the two places overlap.
+The claims on `Heap`'s methods compare each object with a plain list of properties. They hold after any calls, for objects of any size, with a shape or a dictionary, and whether or not a lookup is cached. proved.stet has the main ones as a user would meet them.
+
+- `get` returns the value that was last stored, bit for bit, and `properties` lists them in the order that they were added. `set` and `delete` change just the property that they name.
+- Widening, migrating, compacting and switching to a dictionary never change a value or the order.
+- Changing one object never changes another's properties. A freed object's handle is never live again.
+- Two objects that aren't dictionaries share a shape just if they have the same names in the same order.
+- An object becomes a dictionary on the deletion that passes its heap's limit, or by `make_dictionary`, and in no other way.
+- An object isn't outdated after `get`, `set`, `delete`, `properties`, `layout` or `compact`.
+- An object's fields never overlap and fit in its room, and no two objects' blocks overlap.
+- A text always gets the same Name, and that Name gives the text back.
+- The representation that's chosen for a value is the narrowest that holds it. A widened one is the narrowest that holds the new value and all that it could hold before.
 - A size is rounded up to a block that it fits, by less than 4 bytes or a quarter, whichever is more.
 
-Those are about one field or one size, and about calls that return. That the heap picks the right field, offset and block is only tested. So are migration of a whole object, the order of properties, the sharing of shapes, dictionaries, freeing and compacting: tests/model.tests compares those with plain lists over generated steps. The learned room and collisions in the lookup cache have example tests, and test/large.stet runs a million objects. Indexes, conversions and the use of a freed object are checked at run time.
+The proofs are about calls that return. They don't show that a call ends or that it doesn't panic: indexes, conversions, the heap's capacity and the use of a freed object are checked at run time.
+
+## What's only tested
+tests/model.tests runs generated steps beside plain lists, on objects of up to 40 properties. So it tests that valid calls return, and also that:
+- a heap's fields are packed, and no wider than the values that they've been given require;
+- an object is outdated exactly when one of its fields has widened since it was last touched;
+- a list of names keeps its Shape until `compact`, and gets a new one then;
+- `usage` adds up, and `compact` drops the vacant room and the unused shapes.
+
+tests/room.tests tries the learned room on generated histories. The default deletion limit, the sizes in the table above and the reuse of freed memory have example tests. test/large.stet runs a million objects, and objects with 200,000 properties. No test reaches the heap's capacity.

@@ -469,8 +469,8 @@ pub fn Tree.note_transition(edit self, from: ShapeId, to: ShapeId) {
 }
 
 // Returns the room to give an object that needs a new block to enter this settled shape. That's the
-// smaller of the sizes that the last two such objects grew to, so it follows a change of habit
-// within two objects, and ignores a single large one.
+// smaller of what the latest object here grew to, and what that was at the last such call. So it
+// follows a change of habit within two objects, and ignores a single large one.
 pub fn Tree.predict_size(edit self, shape: ShapeId) -> u32 {
   proved require @is_valid() and @is_settled(shape)
   claim @is_valid() and @grew_from(old self) and @has_fields_of(old self)
