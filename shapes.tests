@@ -251,6 +251,14 @@ test "one huge object doesn't make later ones huge" {
   expect [1000, 8, 8, 1000, 8, 8].map(count => heap.first_room(count)) == [4, 4, 8, 8, 8, 8]
 }
 
+test "a huge object is forgotten once smaller ones have followed it" {
+  var heap = Heap()
+  for count in [1000, 8, 8, 8, 1000, 1] { _ = heap.first_room(count) }
+  object = heap.create()
+  for i in 0..8 { heap.put(object, "p{i}", :int(1)) }
+  expect heap.room(object) == 8
+}
+
 test "when objects get smaller, only the first of them gets too much room" {
   var heap = Heap()
   expect [64, 64, 64, 8, 8].map(count => heap.first_room(count)) == [4, 4, 64, 64, 8]
