@@ -109,3 +109,31 @@ test "an object's first room is for the smaller of the two before it" (counts: L
     sizes.push(size)
   }
 }
+
+// Objects of very different sizes follow one another, and some part ways after a few properties.
+// Every field takes one byte.
+test "whenever an object needs room, it's for the smaller of the last two that started like it" (
+  seed: u64,
+) {
+  var world = World(seed), built = List<List<Name>>()
+  for _ in 0..30 {
+    size = 1 + world.rng.below([2, 12, 12, 70][world.rng.below(4)])
+    (fork, skipped) = (world.rng.below(8), world.rng.below(3) / 2)
+    names = List.filled_by(size, i => world.names[if i < fork { i } else { i + skipped }])
+    object = world.heap.create()
+    for count in 1..=size {
+      before = world.heap.room(object)
+      world.heap.set(object, names[count - 1], :int(1))
+      if count <= before {
+        expect world.heap.room(object) == before
+        continue
+      }
+
+      alike = built.filter(other => other.first_items(count) == names[..count])
+      expected = if alike is [.., earlier, last] { min(earlier.size, last.size) } else { count }
+      expect is_snug(world.heap.room(object), expected)
+    }
+
+    built.push(names)
+  }
+}
