@@ -3,7 +3,7 @@
 ## Open questions about the spec
 - **May objects with different kinds of value share a shape?** The spec says only that objects with the same kinds do. Here a shape depends on the names and their order alone, and a new kind widens the field for every object that has it.
 - **What is the deletion limit?** The spec gives no number. It's 8 unless the heap is made with another, from 0 to 255. It counts an object's deletions over its whole life, and the ninth makes the switch.
-- **Which are the "later ones" that room is learned for?** Here they're objects that start with the same properties. Callers don't name a constructor or an allocation site. What's learned doesn't fade, so two huge objects can give a later small one their room even if many small ones came between them.
+- **Which are the "later ones" that room is learned for?** Here they're objects that start with the same properties. Callers don't name a constructor or an allocation site. Only objects that reach a shape count there, so after two of 1,000 fields and any number of 1 field, the next one of 8 still gets room for 1,000.
 - **Should an object with very many properties become a dictionary too?** The spec names only the deletion limit, and a second switch would break rule 4, so there's none. Callers have `make_dictionary`, and README.md says when it pays.
 
 ## Rules that must always hold

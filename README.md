@@ -50,7 +50,7 @@ demo/main.stet is a longer tour. Build and run it with `stet build demo/main.ste
 | `:symbol(name)`, `:object(object)` | the first 256 | the first 65,536 | the rest | an object that reuses a freed one's index |
 | `:foreign(id)`, for a string or a closure that you keep | fits a u8 | a u16 | a u32 | the rest |
 
-A field that has held two kinds of value takes one more byte, so an integer never turns into a float. Each object also has a slot of 16 bytes. When an object needs more room to enter a shape, it gets the smaller of two sizes: what the last object in that shape grew to, and what that was when an object last needed room there. So from the third on, objects that are built alike, one after another, are allocated once. One huge object gives no other its room, but two can, however far apart they were built.
+A field that has held two kinds of value takes one more byte, so an integer never turns into a float. Each object also has a slot of 16 bytes. When an object needs more room to enter a shape, it gets the smaller of what the last two objects to enter that shape have grown to. So from the third on, objects that are built alike, one after another, are allocated once, and one huge object gives no other its room.
 
 ## Speed and memory
 These are for a million objects with eight small integers each. Build bench/main.stet as you would the demo to time them yourself.
