@@ -298,6 +298,19 @@ test "compacting drops what only freed objects and overwritten values needed" {
   expect heap.shape_of(kept) != old_shape
 }
 
+// Returns the bytes that it takes to compact 1,000 small objects, after another has held this value
+// in each of their fields and been freed.
+fn cost_to_compact_after(value: Value) -> Int {
+  var heap = Heap()
+  for _ in 0..1000 { _ = heap.build([("p0", 1), ("p1", 2), ("p2", 3), ("p3", 4)]) }
+  _ = heap.first_room(4, value)
+  sim.bytes_allocated(() => heap.compact())
+}
+
+test "compacting doesn't first pay for a widening that it's about to undo" {
+  expect cost_to_compact_after(:float(0.1)) == cost_to_compact_after(:int(1))
+}
+
 test "an outdated object migrates even if its old layout was just looked up" {
   var heap = Heap()
   idle = heap.build([("x", 1), ("y", 2)])
