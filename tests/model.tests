@@ -3,6 +3,7 @@
 
 import random
 import shapes { Heap, Name, Object, Shape, Value }
+import sim
 
 // Picks one of a world's names.
 type Key = u8
@@ -226,11 +227,16 @@ fn World.check_sharing(edit self) {
   }
 }
 
-fn check_run(deletion_limit: u8, name_count: Int, steps: [Step]) {
+fn world_after(deletion_limit: u8, name_count: Int, steps: [Step]) -> World {
   var heap = Heap(deletion_limit)
   names = List.filled_by(name_count, i => heap.name("p{i}"))
   var world = World { heap, deletion_limit, names }
   for step in steps { world.run(step) }
+  world
+}
+
+fn check_run(deletion_limit: u8, name_count: Int, steps: [Step]) {
+  var world = world_after(deletion_limit, name_count, steps)
   for at in 0..world.objects.size { world.check_object(at) }
 }
 
@@ -267,6 +273,16 @@ test "it still does when wide objects widen slowly" (limit: DeletionLimit, seed:
   })
 
   check_run(limit, 40, steps)
+}
+
+// The second compaction finds the same properties, and none of the history.
+test "the memory that compacting takes depends only on what the objects hold now" (
+  limit: DeletionLimit,
+  steps: List<Step>,
+) {
+  var world = world_after(limit, 40, steps)
+  first = sim.bytes_allocated(() => world.heap.compact())
+  expect first == sim.bytes_allocated(() => world.heap.compact())
 }
 
 fn random_step(edit rng: random.Rng) -> Step {
