@@ -305,7 +305,7 @@ pub fn Heap.layout(edit self, object: Object) -> List<Field>? {
     tree.settled_layout_is_latest(@tree, slot.shape, slot.version)
   }
 
-  if slot.shape == in_dictionary { none } else { @tree.fields(slot.shape) }
+  if slot.shape == in_dictionary { none } else { @tree.fields(slot.shape, slot.version) }
 }
 
 // Returns the bytes that are set aside for an object's fields, which is 0 for a dictionary.
@@ -338,35 +338,34 @@ pub fn Heap.compact(edit self) {
   claim every object: Object { @contents(object) is none or @is_up_to_date(object) }
   claim @deletion_limit == old @deletion_limit
 
-  // All the fields are widened before any is written, so that no object ends up outdated.
+  // All the fields are widened before any is written, so that no object ends up outdated. Objects
+  // are read as they are, since migrating them could take many times the memory that they'll need.
   var new_tree = Tree(), new_shapes = List<ShapeId>()
-  for index in 0..@slots.size {
-    invariant @only_migrated(old self) and new_tree.is_valid() and new_shapes.size == index
-    invariant are_current(@slots[..index], @tree)
-    invariant are_suited(new_tree, new_shapes, (old @slots)[..index])
+  for index, slot in @slots {
+    invariant new_tree.is_valid() and new_shapes.size == index
+    invariant are_suited(new_tree, new_shapes, @slots[..index])
 
-    if @slots[index].shape > last_shape {
+    if slot.shape > last_shape {
       new_shapes.push(root)
       continue
     }
 
-    object = values.object_at(u32(index), @slots[index].generation)
-    slot = @touch(object)
+    proof open_slot(slot, @tree, @arena)
     spec before = new_tree
     shape = new_tree.shape_for(slot.properties(@tree, @arena.bytes))
-    proof stay_suited(before, new_tree, new_shapes, (old @slots)[..index])
+    proof stay_suited(before, new_tree, new_shapes, @slots[..index])
     new_shapes.push(shape)
   }
 
-  spec touched = self
+  spec slots = @slots
   var new_arena = Arena()
   for index in 0..@slots.size {
-    invariant new_tree.is_valid() and new_arena.is_valid() and @slots.size == touched.slots.size
+    invariant new_tree.is_valid() and new_arena.is_valid() and @slots.size == slots.size
     invariant every i in 0..@slots.size {
-      if i < index and touched.slots[i].has_shape() {
-        @slots[i].is_moved(touched.slots[i])
+      if i < index and slots[i].has_shape() {
+        @slots[i].is_moved(slots[i])
       } else {
-        identical(@slots[i], touched.slots[i])
+        identical(@slots[i], slots[i])
       }
     }
 
@@ -374,7 +373,7 @@ pub fn Heap.compact(edit self) {
       and are_current(@slots[..index], new_tree)
 
     spec (done, tree_before, arena_before) = (@slots[..index], new_tree, new_arena)
-    proof open_slot(touched.slots[index], @tree, @arena)
+    proof open_slot(slots[index], @tree, @arena)
     edit slot = @slots[index]
     if slot.shape > last_shape {
       proof blank_slot_is_sound(slot, new_tree, new_arena)
@@ -383,7 +382,7 @@ pub fn Heap.compact(edit self) {
 
     properties = slot.properties(@tree, @arena.bytes)
     new_tree.settle(new_shapes[index])
-    proof stay_suited(tree_before, new_tree, new_shapes, old @slots)
+    proof stay_suited(tree_before, new_tree, new_shapes, slots)
     proof tree_grew(done, tree_before, new_tree, new_arena)
     slot.move_to(new_arena.allocate(new_tree.size(new_shapes[index])))
     spec allocated = new_arena

@@ -23,15 +23,12 @@ fn Slot.move_to(edit self, block: Block) {
   @class = block.class
 }
 
-// Returns the properties of an object that's up to date.
+// Returns an object's properties, even if it's outdated.
 fn Slot.properties(self, shapes: Tree, bytes: [u8]) -> List<Property> {
-  proved require shapes.is_valid()
-    and shapes.is_current(@shape, @version)
-    and @is_stored_in(shapes, bytes)
+  proved require shapes.is_valid() and @is_stored_in(shapes, bytes)
   claim identical(result, @listing)
 
-  proof tree.settled_layout_is_latest(shapes, @shape, @version)
-  shapes.fields(@shape).map(field => {
+  shapes.fields(@shape, @version).map(field => {
     value = fields.load(bytes, @block().start() + field.offset, field.representation)
     Property { name: field.name, value: decode(value) }
   })
@@ -52,7 +49,7 @@ fn Slot.lay_out(edit self, shapes: Tree, shape: ShapeId, properties: [Property],
   @version = shapes.version(shape)
   @listing = proof_only(properties)
   proof tree.settled_layout_is_latest(shapes, shape, @version)
-  for i, field in shapes.fields(shape) {
+  for i, field in shapes.fields(shape, @version) {
     invariant every j in 0..i { holds_at(bytes, @block().start(), layout[j], properties[j]) }
     invariant changed_only_within(old bytes, bytes, @block().start(), @block().end())
 

@@ -125,15 +125,27 @@ pub fn Tree.path(self, shape: ShapeId) -> List<ShapeId> {
   path
 }
 
-// Returns a settled shape's fields, in order.
-pub fn Tree.fields(self, shape: ShapeId) -> List<Field> {
-  proved require @is_valid() and @is_settled(shape)
-  claim result.size == @layout_at(shape, latest).size
-  claim every i in 0..result.size { place_of(result[i]) == @layout_at(shape, latest)[i] }
+// Returns the fields of an object that has this shape and this version, in order.
+pub fn Tree.fields(self, shape: ShapeId, version: Version) -> List<Field> {
+  spec layout = @layout_at(shape, version)
+  proved require @is_valid() and shape < @nodes.size
+  claim result.size == layout.size
+  claim every i in 0..result.size { place_of(result[i]) == layout[i] }
 
   path = @path(shape)
-  proof path_gives_the_layout(self, path, shape)
-  path.map(member => @last_field(member))
+  proof path_gives_the_layout(self, path, shape, version)
+  var found = List<Field>(), offset = 0
+  found.reserve(path.size)
+  for i, member in path {
+    invariant found.size == i and offset == size_of(layout[..i])
+    invariant every j in 0..i { place_of(found[j]) == layout[j] }
+
+    representation = @representation_at(member, version)
+    found.push(Field { name: @nodes[member].field.name, offset: u32(offset), representation })
+    offset += representation.size()
+  }
+
+  found
 }
 
 // If the shape has this name, returns the shape that added it.

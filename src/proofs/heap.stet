@@ -54,13 +54,6 @@ spec fn Heap.only_moved(self, before: Heap, object: Object) -> Bool {
     and @slots[object.index].is_migrated(before.slots[object.index])
 }
 
-// The same, where any object's fields may have moved.
-spec fn Heap.only_migrated(self, before: Heap) -> Bool {
-  identical(self, Heap { ..before, slots: @slots, tree: @tree, arena: @arena })
-    and @slots.size == before.slots.size
-    and every i in 0..@slots.size { @slots[i].is_migrated(before.slots[i]) }
-}
-
 spec fn Slot.is_migrated(self, was: Slot) -> Bool {
   if was.has_shape() { @is_moved(was) and @shape == was.shape } else { identical(self, was) }
 }

@@ -99,15 +99,19 @@ proof fn member_is_in_place(tree: Tree, shape: ShapeId, name: Name) {
   if tree.member(shape, name) != shape { member_is_in_place(tree, parent, name) }
 }
 
-proof fn path_gives_the_layout(tree: Tree, path: [ShapeId], shape: ShapeId) {
-  require tree.is_valid(), tree.is_settled(shape), tree.is_path(path, shape)
+proof fn path_gives_the_layout(tree: Tree, path: [ShapeId], shape: ShapeId, version: Version) {
+  require tree.is_valid(), tree.is_path(path, shape)
   decreases path.size
-  claim path.size == tree.layout_at(shape, latest).size
+
+  spec layout = tree.layout_at(shape, version)
+  claim path.size == layout.size
   claim every i in 0..path.size {
-    place_of(tree.nodes[path[i]].field) == tree.layout_at(shape, latest)[i]
+    layout[i].name == tree.nodes[path[i]].field.name
+      and layout[i].representation == tree.stored_as(path[i], version)
+      and layout[i].offset == size_of(layout[..i])
   }
 
   if path.size > 0 {
-    path_gives_the_layout(tree, path[..path.size - 1], tree.nodes[shape].parent)
+    path_gives_the_layout(tree, path[..path.size - 1], tree.nodes[shape].parent, version)
   }
 }
