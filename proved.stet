@@ -96,6 +96,20 @@ pub fn list_before_and_after(
   (before, heap.properties(object))
 }
 
+// A text always gets the same Name, and that Name gives the text back.
+pub fn name_before_and_after(edit heap: Heap, text: Str, calls: [Call]) -> (Name, Name) {
+  claim result.0 == result.1 and heap.text(result.0) == text
+
+  before = heap.name(text)
+  for call in calls {
+    invariant heap.has_name(text, before)
+
+    make(edit heap, call)
+  }
+
+  (before, heap.name(text))
+}
+
 // A freed object's handle never reaches another object.
 pub fn is_live_after_free(edit heap: Heap, object: Object, calls: [Call]) -> Bool {
   claim not result

@@ -75,6 +75,8 @@ pub type Heap {
   claim every i in 0..@slots.size {
     @slots[i].shape <= vacant and @slots[i].deletions <= @deletion_limit
   }
+  // No call forgets a name or renumbers one. `name` only adds them, and `dictionary` lends a place.
+  claim every method except [name, dictionary] { identical(@names, old @names) }
 
 pub fn Heap.new(deletion_limit: u8 = default_deletion_limit) -> Heap {
   claim result.deletion_limit == deletion_limit
@@ -585,6 +587,9 @@ pub spec fn Heap.contents(self, object: Object) -> Contents? {
 pub spec fn Heap.listing_of(self, object: Object) -> [Property] {
   if @contents(object) is some(contents) { contents.listing } else { [] }
 }
+
+// Whether a text has been given this Name.
+pub spec fn Heap.has_name(self, text: Str, name: Name) -> Bool { @names.get(text) == name }
 
 // Whether a handle's slot has moved on to a later generation.
 pub spec fn Heap.has_expired(self, object: Object) -> Bool {
