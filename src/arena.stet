@@ -41,8 +41,7 @@ fn room_of(class: SizeClass) -> Size {
 }
 
 fn class_for(size: u32) -> SizeClass {
-  // An object always fits its block, and rounding wastes under a unit or a quarter of its size.
-  claim size <= room_of(result) < size + max(unit, size / 4)
+  claim is_snug(room_of(result), size)
 
   units = Int(size).ceil_div(unit)
   if units <= 8 { return u8(units) }
@@ -59,7 +58,7 @@ pub fn Arena.new() -> Arena {
 // Returns a block with at least this much room. It may hold what an earlier owner left there.
 pub fn Arena.allocate(edit self, size: u32) -> Block {
   proved require @is_valid()
-  claim @is_valid() and @holds(result) and size <= result.room()
+  claim @is_valid() and @holds(result) and is_snug(result.room(), size)
   claim every other: Block {
     if (old self).holds(other) { @keeps(old self, other) and are_apart(other, result) }
   }
@@ -110,7 +109,7 @@ pub fn Arena.release(edit self, block: Block) {
 pub fn Arena.grow(edit self, block: Block, size: u32) -> Block {
   require size > block.room()
   proved require @is_valid() and @holds(block)
-  claim @is_valid() and @holds(result) and size <= result.room()
+  claim @is_valid() and @holds(result) and is_snug(result.room(), size)
   claim every i in 0..block.room() {
     @bytes[result.start() + i] == (old @bytes)[block.start() + i]
   }
@@ -130,6 +129,9 @@ pub fn Arena.grow(edit self, block: Block, size: u32) -> Block {
 // The claims above are written in these terms.
 
 pub spec fn Block.end(self) -> Int { @start() + @room() }
+
+// Whether a size fits in this room, and rounding has wasted under 4 bytes or a quarter of it.
+pub spec fn is_snug(room: Int, size: Int) -> Bool { size <= room < size + max(4, size / 4) }
 
 // Whether no byte is in both blocks.
 pub spec fn are_apart(a: Block, b: Block) -> Bool {
