@@ -50,7 +50,7 @@ demo/main.stet is a longer tour. Build and run it with `stet build demo/main.ste
 | `:symbol(name)`, `:object(object)` | the first 256 | the first 65,536 | the rest | an object that reuses a freed one's index |
 | `:foreign(id)`, for a string or a closure that you keep | fits a u8 | a u16 | a u32 | the rest |
 
-A field that has held two kinds of value takes one more byte, so an integer never turns into a float. Each object also has a slot of 16 bytes. When an object needs more room to enter a shape, it gets the smaller of what the last two objects to enter that shape have grown to. So from the third on, objects that are built alike, one after another, are allocated once, and one huge object gives no other its room.
+A field that has held two kinds of value takes one more byte, so an integer never turns into a float. Each object also has a slot of 16 bytes. When an object needs more room to enter a shape, it gets the smaller of what the last two objects to enter that shape have grown to. So from the third on, objects that are built alike, one after another, are allocated once, and one huge object gives no other its room. Objects that are built in turns, or one inside another, look as if they've stopped short, so they grow a step at a time.
 
 ## Speed and memory
 These are for a million objects with eight small integers each. Build bench/main.stet as you would the demo to time them yourself.
@@ -60,7 +60,9 @@ These are for a million objects with eight small integers each. Build bench/main
 | This package | 13 ns | 4.7 ns | 3.3 ns | 24 bytes |
 | A `Map<Name, Value>` for each | 12 ns | 4.4 ns | 4.3 ns | about 250 bytes |
 
-Migrating one of those takes 80 ns, and deleting a property 220 ns. Both take time in proportion to the object's properties, as does widening a field that the object already has. So widening each of 10,000 fields of one object in turn takes about a second. Each new list of names also adds a shape, of some 200 bytes, which stays until `compact`. Call `make_dictionary` on an object that a script uses as a hash table, and it has neither cost.
+Migrating one of those takes 80 ns, and deleting a property 220 ns. Both take time in proportion to the object's properties, as does widening a field that the object already has. So widening each of 10,000 fields of one object in turn takes over a second, and each of 40,000 takes about 25.
+
+Each new list of names adds a shape, of some 200 bytes, which stays until `compact`. One that branches off from an earlier list takes about 35 more for each name before the branch. A deletion can add a shape for each property after the deleted one. Call `make_dictionary` on an object that a script uses as a hash table, and it has none of these costs.
 
 ## What's proved
 The claims on `Heap`'s methods compare each object with a plain list of properties. They hold after any calls, for objects of any size, with a shape or a dictionary, and whether or not a lookup is cached. proved.stet has the main ones as a user would meet them.
@@ -72,9 +74,9 @@ The claims on `Heap`'s methods compare each object with a plain list of properti
 - An object becomes a dictionary on the deletion that passes its heap's limit, or by `make_dictionary`, and in no other way.
 - An object isn't outdated after `get`, `set`, `delete`, `properties`, `layout` or `compact`.
 - An object's fields never overlap and fit in its room, and no two objects' blocks overlap.
-- A text always gets the same Name, and that Name gives the text back.
-- The representation that's chosen for a value is the narrowest that holds it. A widened one is the narrowest that holds the new value and all that it could hold before.
-- A size is rounded up to a block that it fits, by less than 4 bytes or a quarter, whichever is more.
+- A text always gets the same Name, and that Name gives the text back, whatever calls come between.
+- `narrowest` returns the narrowest representation that holds a value, and `widened` the narrowest that holds a new value and all that it could hold before. That a heap's fields are no wider than those is only tested.
+- A block fits the size that was asked for, and is larger by less than 4 bytes or a quarter, whichever is more. What size an object asks for is only tested.
 
 The proofs are about calls that return. They don't show that a call ends or that it doesn't panic: indexes, conversions, the heap's capacity and the use of a freed object are checked at run time.
 
@@ -83,6 +85,7 @@ tests/model.tests runs generated steps beside plain lists, on objects of up to 4
 - a heap's fields are packed, and no wider than the values that they've been given require;
 - an object is outdated exactly when one of its fields has widened since it was last touched;
 - a list of names keeps its Shape until `compact`, and gets a new one then;
-- `usage` adds up, and `compact` drops the vacant room and the unused shapes.
+- `usage` adds up, and `compact` drops the vacant room and the unused shapes;
+- the memory that `compact` takes depends only on what the objects hold now.
 
 tests/room.tests tries the learned room on generated histories. The default deletion limit, the sizes in the table above and the reuse of freed memory have example tests. test/large.stet runs a million objects, and objects with 200,000 properties. No test reaches the heap's capacity.
