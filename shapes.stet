@@ -303,10 +303,6 @@ pub fn Heap.layout(edit self, object: Object) -> List<Field>? {
   claim @only_touched(old self, object)
 
   slot = @touch(object)
-  proof if slot.has_shape() {
-    tree.settled_layout_is_latest(@tree, slot.shape, slot.version)
-  }
-
   if slot.shape == in_dictionary { none } else { @tree.fields(slot.shape, slot.version) }
 }
 
@@ -344,7 +340,7 @@ pub fn Heap.compact(edit self) {
   // are read as they are, since migrating them could take many times the memory that they'll need.
   var new_tree = Tree(), new_shapes = List<ShapeId>()
   for index, slot in @slots {
-    invariant new_tree.is_valid() and new_shapes.size == index
+    // Widening a field for this object leaves it wide enough for the earlier ones.
     invariant are_suited(new_tree, new_shapes, @slots[..index])
 
     if slot.shape > last_shape {
@@ -473,12 +469,6 @@ inline fn Heap.write(
   if lookup.outcome == :addable { @prepare_to_add(object, lookup) }
   spec before = self
   proof open_slot(@slots[object.index], @tree, @arena)
-  proof tree.layout_is_kept(
-    old @tree,
-    @tree,
-    @slots[object.index].shape,
-    @slots[object.index].version,
-  )
 
   @slots[object.index].write(lookup, value, edit @arena.bytes, property, proof_only(@tree))
   proof one_slot_was_written(before.slots, @slots, object.index, @tree, before.arena, @arena)

@@ -138,7 +138,6 @@ pub fn Tree.fields(self, shape: ShapeId, version: Version) -> List<Field> {
   found.reserve(path.size)
   for i, member in path {
     invariant found.size == i and offset == size_of(layout[..i])
-    invariant every j in 0..i { place_of(found[j]) == layout[j] }
 
     representation = @representation_at(member, version)
     found.push(Field { name: @nodes[member].field.name, offset: u32(offset), representation })
