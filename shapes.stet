@@ -5,7 +5,7 @@
 
 pub module
 
-import ./src/arena { Arena, Block, SizeClass, are_apart }
+import ./src/arena { Arena, Block, are_apart }
 import ./src/cache { Lookup }
 import ./src/dictionary { Dictionary }
 import ./src/fields
@@ -56,6 +56,9 @@ const last_generation: u16 = 0xffff
 
 type PrivateDictionary { owner: Object, dictionary: Dictionary }
 
+// How a collection treats an object.
+data Retention { pins: Size = 0 }
+
 pub type Heap {
   deletion_limit: u8,
   names: Map<Text, Name> = Map(),
@@ -64,6 +67,8 @@ pub type Heap {
   tree: Tree,
   arena: Arena,
   dictionaries: List<PrivateDictionary> = [],
+  // By an object's index. One that has the default has no entry, and so takes no memory here.
+  retentions: Map<u32, Retention> = Map(),
   object_count: Size = 0,
   compactions: Size = 0,
 }
@@ -119,11 +124,16 @@ pub fn Heap.create(edit self) -> Object {
 }
 
 // Gives an object's memory back for later objects. Those that it refers to aren't freed. From now
-// on, every call but `is_live` panics if it's asked about this object.
+// on, every call but `is_live` panics if it's asked about this object. Freeing a pinned one panics.
 pub fn Heap.free(edit self, object: Object) {
   claim @has_expired(object) and @changed_only(old self, object)
 
   slot = @slot(object)
+  if slot.has_retention() {
+    if @is_pinned(object) { panic("a pinned object can't be freed") }
+    @retentions.swap_remove(object.index)
+  }
+
   if slot.shape == in_dictionary {
     @dictionaries.swap_remove(slot.address)
     if @dictionaries.get(slot.address) is some(moved) {
@@ -254,7 +264,8 @@ pub fn Heap.make_dictionary(edit self, object: Object) {
   spec touched = self
   edit slot = @slots[object.index]
   @arena.release(slot.block())
-  slot = Slot { ..slot, shape: in_dictionary, address: u32(@dictionaries.size), class: 0 }
+  slot.shape = in_dictionary
+  slot.move_to(Block { address: u32(@dictionaries.size), class: 0 })
   @dictionaries.push(PrivateDictionary { owner: object, dictionary })
   proof one_slot_changed(touched.slots, @slots, object.index, @tree, touched.arena, @arena)
 }
@@ -396,6 +407,21 @@ pub fn Heap.compact(edit self) {
   @compactions += 1
 }
 
+// Keeps an object from being freed. Pins count, so each needs an `unpin` of its own.
+pub fn Heap.pin(edit self, object: Object) {
+  retention = @retention(object)
+  @set_retention(object, Retention { pins: retention.pins + 1 })
+}
+
+// Takes one pin off an object, and panics if it has none.
+pub fn Heap.unpin(edit self, object: Object) {
+  retention = @retention(object)
+  if retention.pins == 0 { panic("this object isn't pinned") }
+  @set_retention(object, Retention { pins: retention.pins - 1 })
+}
+
+pub fn Heap.is_pinned(self, object: Object) -> Bool { @retention(object).pins > 0 }
+
 // Every call that's given an object comes through here before it reads or changes anything.
 inline fn Heap.slot(self, object: Object) -> Slot {
   claim @is_live(object) and identical(result, @slots[object.index])
@@ -407,6 +433,21 @@ inline fn Heap.slot(self, object: Object) -> Slot {
 }
 
 fn Heap.dictionary(self, slot: Slot) -> edit Dictionary { @dictionaries[slot.address].dictionary }
+
+fn Heap.retention(self, object: Object) -> Retention {
+  if @slot(object).has_retention() { @retentions[object.index] } else { Retention {} }
+}
+
+fn Heap.set_retention(edit self, object: Object, retention: Retention) {
+  is_default = retention == Retention {}
+  if is_default {
+    @retentions.swap_remove(object.index)
+  } else {
+    @retentions[object.index] = retention
+  }
+
+  @slots[object.index].flag_retention(not is_default)
+}
 
 // Migrates an object if it's outdated, and returns its slot.
 fn Heap.touch(edit self, object: Object) -> Slot {

@@ -144,6 +144,9 @@ type Call =
   | room
   | is_outdated
   | free
+  | pin
+  | unpin
+  | is_pinned
 
 fn Heap.call(edit self, call: Call, object: Object, name: Name) {
   match call {
@@ -158,6 +161,9 @@ fn Heap.call(edit self, call: Call, object: Object, name: Name) {
     :room => _ = @room(object)
     :is_outdated => _ = @is_outdated(object)
     :free => @free(object)
+    :pin => @pin(object)
+    :unpin => @unpin(object)
+    :is_pinned => _ = @is_pinned(object)
   }
 }
 
@@ -167,7 +173,8 @@ test "the calls that touch an object migrate it, even for a missing property, an
   _ = heap.build([("x", 100_000), ("y", 4)])
   name = heap.name(each("y", "missing"))
   touching = [Call.get, :set, :delete, :properties, :layout]
-  call = each(touching[..] + [Call.count, :shape_of, :room, :is_outdated])
+  call = each(touching[..] + [Call.count, :shape_of, :room, :is_outdated, :pin, :unpin, :is_pinned])
+  if call == :unpin { heap.pin(idle) }
   heap.call(call, idle, name)
   expect heap.is_outdated(idle) == not touching.has(call)
 }
@@ -183,7 +190,8 @@ fn call_on_freed_object(call: Call) {
   var heap = Heap()
   freed = heap.build([("x", 1)])
   heap.free(freed)
-  _ = heap.build([("x", 2)])
+  successor = heap.build([("x", 2)])
+  if call == :unpin { heap.pin(successor) }
   x = heap.name("x")
   heap.call(call, freed, x)
 }
@@ -362,4 +370,37 @@ test "fields that lie more than 64 KiB into an object are read, written and migr
   expect heap.is_outdated(object)
   expect heap.properties(object)
     == List.filled_by(8300, i => Property { name: names[i], value: :int(-i) })
+}
+
+// Whether a call panics. It's made on a copy of the heap.
+fn Heap.panics_on(self, call: Call, object: Object) -> Bool {
+  sim.allow_panics(1)
+  tasks.isolated(() => {
+    var heap = copy self
+    x = heap.name("x")
+    heap.call(call, object, x)
+  }) catch tasks.StopReport { reason: :panic, .. } {
+    return true
+  }
+
+  false
+}
+
+test "two pins need two unpins, and until then the object can't be freed" {
+  var heap = Heap()
+  object = heap.create()
+  for _ in 0..2 { heap.pin(object) }
+  unpins = each(0..=2)
+  for _ in 0..unpins { heap.unpin(object) }
+  expect heap.is_pinned(object) == (unpins < 2)
+  expect heap.panics_on(:free, object) == (unpins < 2)
+  expect heap.panics_on(:unpin, object) == (unpins == 2)
+}
+
+test "an object that's no longer pinned takes no more memory than one that never was" {
+  var heap = Heap()
+  object = heap.create()
+  heap.pin(object)
+  heap.unpin(object)
+  expect heap.retentions.is_empty()
 }

@@ -7,7 +7,7 @@
 part proofs/arena
 
 const unit = 4
-const largest_class = 116
+pub const largest_class = 116
 const no_block: u32 = 0xffff_ffff
 
 // Class 0 has no room, and takes no memory.

@@ -2,6 +2,10 @@
 
 part of shapes
 
+// Twice the size class of an object's block, plus 1 if the object is in the heap's `retentions`.
+// That's a slot's only spare bit, and it saves `free` from looking up every object there.
+type ClassAndFlag = u8 where it <= 2 * arena.largest_class + 1
+
 // What the heap keeps for each object, besides its fields. A Block's parts are listed one by one,
 // since its padding would make every slot larger.
 type Slot {
@@ -9,18 +13,24 @@ type Slot {
   // The version of the shape's layout that the fields are in.
   version: Version = 0,
   address: u32 = 0,
-  class: SizeClass = 0,
+  class_and_flag: ClassAndFlag = 0,
   deletions: u8 = 0,
   generation: u16 = 0,
   // For proofs: the properties that the fields hold.
   listing: ProofOnly<List<Property>> = proof_only([]),
 }
 
-fn Slot.block(self) -> Block { Block { address: @address, class: @class } }
+fn Slot.block(self) -> Block { Block { address: @address, class: @class_and_flag / 2 } }
 
 fn Slot.move_to(edit self, block: Block) {
   @address = block.address
-  @class = block.class
+  @class_and_flag = 2 * block.class + @class_and_flag % 2
+}
+
+fn Slot.has_retention(self) -> Bool { @class_and_flag % 2 == 1 }
+
+fn Slot.flag_retention(edit self, has_retention: Bool) {
+  @class_and_flag = 2 * @block().class + u8(has_retention)
 }
 
 // Returns an object's properties, even if it's outdated.

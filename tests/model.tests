@@ -21,6 +21,8 @@ type Step =
   | make_dictionary(u8)
   | free(u8)
   | compact
+  | pin(u8)
+  | unpin(u8)
 
 type DeletionLimit = u8 where it <= 4
 
@@ -29,6 +31,7 @@ type Plain {
   properties: List<(Name, Value)> = [],
   deletions: Int = 0,
   is_dictionary: Bool = false,
+  pins: Int = 0,
   // Whether one of its fields has widened since it was last touched.
   is_outdated: Bool = false,
 }
@@ -95,7 +98,8 @@ fn World.run(edit self, step: Step) {
     :delete(pick, key) => @delete(Int(pick) % @objects.size, @name(key))
     :compact => @compact()
     :free(pick) => {
-      object = @objects.remove(Int(pick) % @objects.size).object
+      Plain { object, pins, .. } = @objects.remove(Int(pick) % @objects.size)
+      for _ in 0..pins { @heap.unpin(object) }
       @heap.free(object)
       @freed.push(object)
     }
@@ -105,10 +109,23 @@ fn World.run(edit self, step: Step) {
       plain.is_dictionary = true
       plain.is_outdated = false
     }
+    :pin(pick) => {
+      edit plain = @objects[Int(pick) % @objects.size]
+      @heap.pin(plain.object)
+      plain.pins += 1
+    }
+    :unpin(pick) => {
+      edit plain = @objects[Int(pick) % @objects.size]
+      if plain.pins > 0 {
+        @heap.unpin(plain.object)
+        plain.pins -= 1
+      }
+    }
   }
 
   expect @objects.all(plain => @heap.is_live(plain.object))
   expect @objects.all(plain => @heap.is_outdated(plain.object) == plain.is_outdated)
+  expect @objects.all(plain => @heap.is_pinned(plain.object) == (plain.pins > 0))
   expect not @freed.any(object => @heap.is_live(object))
   usage = @heap.usage()
   expect usage.objects == @objects.size

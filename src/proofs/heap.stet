@@ -9,7 +9,7 @@ spec fn Slot.is_sound(self, shapes: Tree, memory: Arena) -> Bool {
   if @has_shape() {
     memory.holds(@block()) and @is_stored_in(shapes, memory.bytes)
   } else {
-    @class == 0
+    @block().class == 0
   }
 }
 
@@ -62,6 +62,7 @@ spec fn Slot.is_migrated(self, was: Slot) -> Bool {
 spec fn Slot.is_moved(self, was: Slot) -> Bool {
   @has_shape()
     and (@deletions, @generation) == (was.deletions, was.generation)
+    and @has_retention() == was.has_retention()
     and identical(@listing, was.listing)
 }
 
@@ -79,12 +80,12 @@ spec fn Slot.is_open(self, shapes: Tree, memory: Arena) -> Bool {
         and has_no_name_twice(@listing)
         and @listing.size == shapes.field_count(@shape)
     } else {
-      @class == 0
+      @block().class == 0
     }
 }
 
 proof fn blank_slot_is_sound(slot: Slot, shapes: Tree, memory: Arena) {
-  require shapes.is_valid(), slot.class == 0
+  require shapes.is_valid(), slot.block().class == 0
   require not slot.has_shape()
     or (slot.shape == root and slot.version == 0 and slot.listing.size == 0)
   claim slot.is_sound(shapes, memory)
