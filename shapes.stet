@@ -16,7 +16,7 @@ import ./src/listings { after_delete, after_set, has_no_name_twice, value_in }
 import ./src/tree { ShapeId, Tree, Version, last_shape, latest, root }
 import ./src/values { Encoded, decode, encode }
 
-part src/proofs/heap, src/slots
+part src/marks, src/proofs/heap, src/slots
 
 pub type Value = values.Value
 pub type Kind = values.Kind
@@ -39,6 +39,11 @@ pub data Usage {
   shapes: Size,        // This counts the empty shape, and those that objects only passed through.
   field_bytes: Size,   // The room that objects have, whether or not their fields fill it.
   vacant_bytes: Size,  // The room that they've left behind, which waits for another object.
+}
+
+pub data Collection {
+  freed: Size,             // How many objects were freed.
+  foreign_ids: List<u64>,  // The reachable ones, ascending and each once.
 }
 
 // How many deletions an object may have in its life and still keep a shape.
@@ -407,6 +412,34 @@ pub fn Heap.compact(edit self) {
   @compactions += 1
 }
 
+// Frees every object that can't be reached from the roots or from a pinned object. `held_by`
+// returns the values that a foreign id holds, and is called once for each id that's reached. If it
+// fails, the heap is left as it was.
+pub fn Heap.collect<E>(
+  edit self,
+  roots: [Value],
+  held_by: fn(u64) -> List<Value> fails E = nothing_held,
+) -> ignorable Collection fails E {
+  marks = @mark_reachable(roots, held_by)
+  freed = @free_unmarked(marks.objects)
+  Collection { freed, foreign_ids: marks.foreign_ids.keys().sorted() }
+}
+
+// What a foreign id holds, if the runtime doesn't say.
+pub fn nothing_held(_id: u64) -> List<Value> { [] }
+
+fn Heap.free_unmarked(edit self, is_marked: [Bool]) -> Size {
+  var freed = 0
+  for index in 0..@slots.size {
+    object = @object_at(u32(index))
+    if is_marked[index] or not @is_live(object) { continue }
+    @free(object)
+    freed += 1
+  }
+
+  freed
+}
+
 // Keeps an object from being freed. Pins count, so each needs an `unpin` of its own.
 pub fn Heap.pin(edit self, object: Object) {
   retention = @retention(object)
@@ -432,7 +465,17 @@ inline fn Heap.slot(self, object: Object) -> Slot {
   @slots[object.index]
 }
 
+// Returns the handle of a slot's object, which isn't live if the slot is vacant.
+fn Heap.object_at(self, index: u32) -> Object { values.object_at(index, @slots[index].generation) }
+
 fn Heap.dictionary(self, slot: Slot) -> edit Dictionary { @dictionaries[slot.address].dictionary }
+
+// Returns an object's properties without touching it.
+fn Heap.peek(self, object: Object) -> List<Property> {
+  slot = @slot(object)
+  if slot.shape == in_dictionary { return @dictionary(slot).properties() }
+  slot.properties(@tree, @arena.bytes)
+}
 
 fn Heap.retention(self, object: Object) -> Retention {
   if @slot(object).has_retention() { @retentions[object.index] } else { Retention {} }

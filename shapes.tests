@@ -404,3 +404,21 @@ test "an object that's no longer pinned takes no more memory than one that never
   heap.unpin(object)
   expect heap.retentions.is_empty()
 }
+
+test "a pinned object is a root until its last unpin, and the next object isn't pinned" {
+  var heap = Heap()
+  (q, p) = (heap.create(), heap.create())
+  heap.put(p, "q", :object(q))
+  for _ in 0..2 { heap.pin(p) }
+  expect heap.collect([]).freed == 0
+
+  heap.unpin(p)
+  heap.compact()
+  expect heap.collect([]).freed == 0
+  expect heap.is_pinned(p) and heap.panics_on(:free, p)
+
+  heap.unpin(p)
+  expect heap.collect([]).freed == 2
+  next = heap.create()
+  expect next.index == p.index and not heap.is_pinned(next) and heap.panics_on(:unpin, next)
+}

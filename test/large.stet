@@ -72,8 +72,46 @@ fn many_shapes(count: Int) {
   }
 }
 
+fn collect_outdated(count: Int) {
+  var heap = Heap()
+  names = List.filled_by(8, k => heap.name("p{k}"))
+  objects = List.filled_by(count + 1, _ => {
+    object = heap.create()
+    for name in names { heap.set(object, name, :int(1)) }
+    object
+  })
+
+  for name in names { heap.set(objects[count], name, :float(0.1)) }
+  shape = heap.shape_of(objects[0])
+  roots = objects[..count].map(Value.object)
+  check(heap.collect(roots).freed == 1, "only the object that isn't a root is freed")
+  for object in objects[..count] {
+    check(
+      heap.is_outdated(object) and heap.shape_of(object) == shape,
+      "collecting migrates nothing",
+    )
+  }
+
+  check(heap.usage().field_bytes == 8 * count, "collecting gives no object more room")
+}
+
+fn collect_chain(count: Int) {
+  start = Clock.monotonic()
+  var heap = Heap()
+  previous = heap.name("previous")
+  objects = List.filled_by(count, _ => heap.create())
+  for i in 1..count { heap.set(objects[i], previous, :object(objects[i - 1])) }
+
+  half = count / 2
+  check(heap.collect([:object(objects[count - 1])]).freed == 0, "a chain's end keeps all of it")
+  check(heap.collect([:object(objects[half - 1])]).freed == half, "its middle keeps half")
+  check(Clock.monotonic() - start < 10s, "a long chain is collected within 10 seconds")
+}
+
 fn main() {
   many_objects(1_000_000)
   wide_objects(200_000)
   many_shapes(200_000)
+  collect_outdated(50_000)
+  collect_chain(2_000_000)
 }
