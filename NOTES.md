@@ -25,7 +25,7 @@ None.
 - After a deletion within the limit, an object shares the shape of those that never had the property. A property that's set again after it was deleted goes last.
 - Deleting a missing property doesn't count toward the limit, and a dictionary never returns to a shape.
 - A float keeps its exact bits, including the sign of zero, except that all NaNs are one value.
-- A collection migrates no object, and changes no survivor's shape or room, except for a weak one that loses properties. That one is laid out as after a deletion, so it's up to date, it may need more room, and it may outdate others.
+- A collection migrates no object, and changes no survivor's shape or room, except for a weak one that loses properties. That one is laid out as after a deletion, so it may need more room, and may outdate others. If several lose properties, they do so in the order of their indexes.
 - Pins and weakness last through migrating, deleting, compacting and switching to a dictionary, and the next object to use a freed one's index has neither. Making an object weak twice is no error.
 - A weak object is itself freed unless it's reachable, and then its foreign ids aren't reachable through it. Pinning one doesn't make it keep its objects.
 - A property may go on holding a freed object, which `is_live` detects. In a weak object, it does so until the next collection. An index is retired after 65,535 objects have used it.

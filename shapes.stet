@@ -62,7 +62,7 @@ const last_generation: u16 = 0xffff
 type PrivateDictionary { owner: Object, dictionary: Dictionary }
 
 // How a collection treats an object.
-data Retention { pins: Size = 0 }
+data Retention { pins: Size = 0, is_weak: Bool = false }
 
 pub type Heap {
   deletion_limit: u8,
@@ -422,6 +422,7 @@ pub fn Heap.collect<E>(
 ) -> ignorable Collection fails E {
   marks = @mark_reachable(roots, held_by)
   freed = @free_unmarked(marks.objects)
+  @sweep_weak_objects()
   Collection { freed, foreign_ids: marks.foreign_ids.keys().sorted() }
 }
 
@@ -431,29 +432,58 @@ pub fn nothing_held(_id: u64) -> List<Value> { [] }
 fn Heap.free_unmarked(edit self, is_marked: [Bool]) -> Size {
   var freed = 0
   for index in 0..@slots.size {
-    object = @object_at(u32(index))
-    if is_marked[index] or not @is_live(object) { continue }
-    @free(object)
-    freed += 1
+    if not is_marked[index] and @object_at(index) is some(object) {
+      @free(object)
+      freed += 1
+    }
   }
 
   freed
 }
 
+fn Heap.sweep_weak_objects(edit self) {
+  for index in 0..@slots.size {
+    if @object_at(index) is some(object) and @is_weak(object) { @remove_freed_values(object) }
+  }
+}
+
+// Removes the properties that hold freed objects. They all go in one pass, since deleting each in
+// turn would take quadratic time, add shapes on the way and count toward the limit.
+fn Heap.remove_freed_values(edit self, object: Object) {
+  properties = @peek(object)
+  kept = properties.filter(property => not (property.value is :object(held) and not @is_live(held)))
+  if kept.size == properties.size { return }
+
+  slot = @slot(object)
+  if slot.shape == in_dictionary {
+    @dictionary(slot) = Dictionary.of(kept)
+  } else {
+    @rebuild(object, kept)
+  }
+}
+
 // Keeps an object from being freed. Pins count, so each needs an `unpin` of its own.
 pub fn Heap.pin(edit self, object: Object) {
   retention = @retention(object)
-  @set_retention(object, Retention { pins: retention.pins + 1 })
+  @set_retention(object, Retention { ..retention, pins: retention.pins + 1 })
 }
 
 // Takes one pin off an object, and panics if it has none.
 pub fn Heap.unpin(edit self, object: Object) {
   retention = @retention(object)
   if retention.pins == 0 { panic("this object isn't pinned") }
-  @set_retention(object, Retention { pins: retention.pins - 1 })
+  @set_retention(object, Retention { ..retention, pins: retention.pins - 1 })
 }
 
 pub fn Heap.is_pinned(self, object: Object) -> Bool { @retention(object).pins > 0 }
+
+// Makes an object weak for good. Its properties then keep no object alive, and each collection
+// removes those that hold a freed one. Its foreign ids stay reachable, with all that they hold.
+pub fn Heap.make_weak(edit self, object: Object) {
+  @set_retention(object, Retention { ..@retention(object), is_weak: true })
+}
+
+pub fn Heap.is_weak(self, object: Object) -> Bool { @retention(object).is_weak }
 
 // Every call that's given an object comes through here before it reads or changes anything.
 inline fn Heap.slot(self, object: Object) -> Slot {
@@ -465,8 +495,11 @@ inline fn Heap.slot(self, object: Object) -> Slot {
   @slots[object.index]
 }
 
-// Returns the handle of a slot's object, which isn't live if the slot is vacant.
-fn Heap.object_at(self, index: u32) -> Object { values.object_at(index, @slots[index].generation) }
+// Returns the live object that has this index, if there is one.
+fn Heap.object_at(self, index: Size) -> Object? {
+  slot = @slots[index]
+  if slot.shape == vacant { none } else { values.object_at(u32(index), slot.generation) }
+}
 
 fn Heap.dictionary(self, slot: Slot) -> edit Dictionary { @dictionaries[slot.address].dictionary }
 

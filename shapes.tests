@@ -147,6 +147,8 @@ type Call =
   | pin
   | unpin
   | is_pinned
+  | make_weak
+  | is_weak
 
 fn Heap.call(edit self, call: Call, object: Object, name: Name) {
   match call {
@@ -164,6 +166,8 @@ fn Heap.call(edit self, call: Call, object: Object, name: Name) {
     :pin => @pin(object)
     :unpin => @unpin(object)
     :is_pinned => _ = @is_pinned(object)
+    :make_weak => @make_weak(object)
+    :is_weak => _ = @is_weak(object)
   }
 }
 
@@ -173,7 +177,7 @@ test "the calls that touch an object migrate it, even for a missing property, an
   _ = heap.build([("x", 100_000), ("y", 4)])
   name = heap.name(each("y", "missing"))
   touching = [Call.get, :set, :delete, :properties, :layout]
-  call = each(touching[..] + [Call.count, :shape_of, :room, :is_outdated, :pin, :unpin, :is_pinned])
+  call = each(Call.all.filter(other => other != :free and other != :make_dictionary))
   if call == :unpin { heap.pin(idle) }
   heap.call(call, idle, name)
   expect heap.is_outdated(idle) == not touching.has(call)

@@ -14,10 +14,15 @@ fn Heap.mark_reachable<E>(self, roots: [Value], held_by: fn(u64) -> List<Value> 
     fails E {
   var marks = Marks { objects: List.filled(@slots.size, false) }
   marks.add(self, roots)
-  marks.add(self, @pinned_objects())
+  for index in 0..@slots.size {
+    if @object_at(index) is some(object) and @is_pinned(object) {
+      marks.add(self, [:object(object)])
+    }
+  }
+
   while marks.pending.pop() is some(holder) {
     held = match holder {
-      :object(object) => @peek(object).map(property => property.value)
+      :object(object) => @strong_values(object)
       :foreign(id) => held_by(id)
       else => []
     }
@@ -41,11 +46,8 @@ fn Marks.add(edit self, heap: Heap, found: [Value]) {
   }
 }
 
-fn Heap.pinned_objects(self) -> List<Value> {
-  var pinned = List<Value>()
-  for index, retention in @retentions {
-    if retention.pins > 0 { pinned.push(:object(@object_at(index))) }
-  }
-
-  pinned
+// Returns the values that an object keeps reachable.
+fn Heap.strong_values(self, object: Object) -> List<Value> {
+  held = @peek(object).map(property => property.value)
+  if @is_weak(object) { held.filter(value => value is :foreign(_)) } else { held }
 }

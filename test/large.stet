@@ -1,7 +1,7 @@
 // Runs sizes that the tests don't reach: many objects, a very wide one, and very many shapes. Any
 // step whose time grew with the square of these would keep this from finishing.
 
-import shapes { Heap, Value }
+import shapes { Heap, Property, Value }
 
 fn check(is_true: Bool, what: Str) {
   if not is_true { panic("it isn't true that {what}") }
@@ -108,10 +108,34 @@ fn collect_chain(count: Int) {
   check(Clock.monotonic() - start < 10s, "a long chain is collected within 10 seconds")
 }
 
+fn collect_weak(count: Int, is_dictionary: Bool) {
+  start = Clock.monotonic()
+  var heap = Heap()
+  cache = heap.create()
+  heap.make_weak(cache)
+  if is_dictionary { heap.make_dictionary(cache) }
+
+  var roots: List<Value> = [:object(cache)], kept = List<Property>()
+  for i in 0..count {
+    property = Property { name: heap.name("p{i}"), value: :object(heap.create()) }
+    heap.set(cache, property.name, property.value)
+    if i % 2 == 1 {
+      roots.push(property.value)
+      kept.push(property)
+    }
+  }
+
+  check(heap.collect(roots).freed == count / 2, "a weak object keeps nothing alive")
+  check(Clock.monotonic() - start < 10s, "a wide weak object is collected within 10 seconds")
+  check(heap.properties(cache) == kept, "it keeps the rest in order")
+  check((heap.shape_of(cache) is none) == is_dictionary, "collecting makes no dictionary")
+}
+
 fn main() {
   many_objects(1_000_000)
   wide_objects(200_000)
   many_shapes(200_000)
   collect_outdated(50_000)
   collect_chain(2_000_000)
+  for is_dictionary in [false, true] { collect_weak(100_000, is_dictionary) }
 }

@@ -90,3 +90,70 @@ test "an outdated object is read in the layout that it has, and stays outdated" 
   expect heap.collect([:object(idle)]).freed == 1
   expect heap.is_live(held) and heap.is_outdated(idle) and heap.room(idle) == 4
 }
+
+test "a weak object loses its freed objects, and that doesn't count toward the limit" {
+  var heap = Heap(deletion_limit: 1)
+  (w, p, q) = (heap.create(), heap.create(), heap.create())
+  heap.make_weak(w)
+  kept: List<(Text, Value)> = [("b", :int(1)), ("c", :object(q)), ("d", :foreign(4))]
+  heap.put(w, "a", :object(p))
+  for (text, value) in kept { heap.put(w, text, value) }
+  heap.put(w, "e", :object(p))
+  expect heap.collect([:object(w)], _ => [:object(q)]) == Collection { freed: 1, foreign_ids: [4] }
+  expect heap.listing(w) == kept
+
+  alike = heap.create()
+  for (text, value) in kept { heap.put(alike, text, value) }
+  expect heap.shape_of(w) == heap.shape_of(alike)
+
+  (b, d) = (heap.name("b"), heap.name("d"))
+  heap.delete(w, b)
+  expect heap.shape_of(w) is not none
+  heap.delete(w, d)
+  expect heap.shape_of(w) is none and heap.is_weak(w)
+  expect heap.collect([:object(w)], _ => [:object(q)]) == Collection { freed: 2, foreign_ids: [] }
+  expect heap.listing(w) == []
+}
+
+test "a weak object loses an object that was freed by hand, even if its index is in use again" {
+  var heap = Heap()
+  (w, gone) = (heap.create(), heap.create())
+  heap.put(w, "gone", :object(gone))
+  heap.put(w, "itself", :object(w))
+  heap.free(gone)
+  successor = heap.create()
+  heap.make_weak(w)
+  if each(false, true) { heap.make_dictionary(w) }
+  expect heap.property_count(w) == 2
+  expect heap.collect([:object(w), :object(successor)]).freed == 0
+  expect heap.listing(w) == [("itself", :object(w))]
+}
+
+test "a weak object that loses a property may outdate others, and one that loses none isn't touched" {
+  var heap = Heap()
+  (loser, idle) = (heap.create(), heap.create())
+  heap.put(loser, "gone", :object(heap.create()))
+  heap.put(loser, "x", :int(1 << 40))
+  heap.put(idle, "x", :int(1))
+  for object in [loser, idle] { heap.make_weak(object) }
+  expect heap.collect([:object(loser), :object(idle)]).freed == 1
+  expect heap.shape_of(loser) == heap.shape_of(idle)
+  expect heap.is_outdated(idle) and heap.room(idle) == 4
+  expect heap.listing(loser) == [("x", :int(1 << 40))] and heap.listing(idle) == [("x", :int(1))]
+}
+
+test "a weak object keeps its foreign ids only while it's reachable, and its successor isn't weak" {
+  var heap = Heap()
+  w = heap.create()
+  heap.put(w, "cached", :object(heap.create()))
+  heap.put(w, "closure", :foreign(4))
+  heap.pin(w)
+  for _ in 0..2 { heap.make_weak(w) }
+  expect heap.collect([]) == Collection { freed: 1, foreign_ids: [4] }
+
+  heap.unpin(w)
+  expect heap.is_weak(w)
+  expect heap.collect([]) == Collection { freed: 1, foreign_ids: [] }
+  successor = heap.create()
+  expect successor.index == w.index and not heap.is_weak(successor)
+}
