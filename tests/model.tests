@@ -1,5 +1,5 @@
 // Compares the package, as its users see it, with plain lists of names and values. The model is
-// written from SPEC.md, and calls none of the package's code.
+// written from SPEC.md and NOTES.md, and calls none of the package's code.
 
 import random
 import shapes { Heap, Name, Object, Shape, Value }
@@ -7,6 +7,11 @@ import sim
 
 // Picks one of a world's names.
 type Key = u8
+
+// Picks a value that a collection might follow, which a generated Value seldom is.
+type Reference = live(u8) | freed(u8) | foreign(u8)
+
+const foreign_id_count = 6
 
 // A step's first number picks one of the objects.
 type Step =
@@ -23,6 +28,10 @@ type Step =
   | compact
   | pin(u8)
   | unpin(u8)
+  | make_weak(u8)
+  | link(u8, Key, Reference)
+  | hold(u8, Reference)  // Gives a value to a foreign id, which the number picks.
+  | collect(List<Reference>)
 
 type DeletionLimit = u8 where it <= 4
 
@@ -32,6 +41,7 @@ type Plain {
   deletions: Int = 0,
   is_dictionary: Bool = false,
   pins: Int = 0,
+  is_weak: Bool = false,
   // Whether one of its fields has widened since it was last touched.
   is_outdated: Bool = false,
 }
@@ -47,6 +57,7 @@ type World {
   names: List<Name>,
   objects: List<Plain> = [],
   freed: List<Object> = [],
+  held_by: Map<u64, List<Value>> = Map(),
   // A field is known by the names that lead up to it and include its own.
   fields: Map<List<Name>, Need> = Map(),
   // The shape that each list of names has had since the last compaction, and those from before it.
@@ -78,6 +89,15 @@ fn needs(value: Value) -> (Str, Int) {
 fn fits_unsigned(n: u64) -> [Bool; 3] { [n < 1 << 8, n < 1 << 16, n < 1 << 32] }
 
 fn World.name(self, key: Key) -> Name { @names[Int(key) % @names.size] }
+
+fn World.value(self, reference: Reference) -> Value {
+  match reference {
+    :live(pick) => :object(@objects[Int(pick) % @objects.size].object)
+    :freed(_) if @freed.is_empty() => :nil
+    :freed(pick) => :object(@freed[Int(pick) % @freed.size])
+    :foreign(pick) => :foreign(pick % foreign_id_count)
+  }
+}
 
 fn World.run(edit self, step: Step) {
   if @objects.is_empty() { @objects.push(Plain { object: @heap.create() }) }
@@ -121,11 +141,23 @@ fn World.run(edit self, step: Step) {
         plain.pins -= 1
       }
     }
+    :make_weak(pick) => {
+      edit plain = @objects[Int(pick) % @objects.size]
+      @heap.make_weak(plain.object)
+      plain.is_weak = true
+    }
+    :link(pick, key, held) => @set(Int(pick) % @objects.size, @name(key), @value(held))
+    :hold(pick, held) => {
+      value = @value(held)
+      @held_by.get_or_insert(pick % foreign_id_count, []).push(value)
+    }
+    :collect(roots) => @collect(roots.map(root => @value(root)))
   }
 
   expect @objects.all(plain => @heap.is_live(plain.object))
   expect @objects.all(plain => @heap.is_outdated(plain.object) == plain.is_outdated)
   expect @objects.all(plain => @heap.is_pinned(plain.object) == (plain.pins > 0))
+  expect @objects.all(plain => @heap.is_weak(plain.object) == plain.is_weak)
   expect not @freed.any(object => @heap.is_live(object))
   usage = @heap.usage()
   expect usage.objects == @objects.size
@@ -171,6 +203,66 @@ fn World.compact(edit self) {
 
   for edit plain in @objects { plain.is_outdated = false }
   expect @heap.usage().vacant_bytes == 0 and @heap.usage().shapes == @fields.size + 1
+}
+
+// Returns the reachable objects and foreign ids, by adding what they hold until nothing is new.
+fn World.reachable(self, roots: [Value]) -> List<Value> {
+  var reached = List<Value>()
+  loop {
+    var found = copy roots
+    for plain in @objects {
+      if plain.pins > 0 { found.push(:object(plain.object)) }
+      if not reached.has(:object(plain.object)) { continue }
+      for (_, value) in plain.properties {
+        if not (plain.is_weak and value is :object(_)) { found.push(value) }
+      }
+    }
+
+    for id, held in @held_by {
+      if reached.has(:foreign(id)) { found.extend(held) }
+    }
+
+    size = reached.size
+    for value in found {
+      if value is :object(_) | :foreign(_) { reached.push_unique(value) }
+    }
+
+    if reached.size == size { return reached }
+  }
+}
+
+fn World.collect(edit self, roots: [Value]) {
+  reached = @reachable(roots)
+  ids = reached.filter_map(value => if value is :foreign(id) { some(id) } else { none }).sorted()
+  garbage = @objects.map(plain => plain.object).filter(object => not reached.has(:object(object)))
+  @objects.retain(plain => not garbage.has(plain.object))
+  @freed.extend(garbage)
+  rooms = @objects.map(plain => @heap.room(plain.object))
+
+  var asked = List<u64>()
+  collection = @heap.collect(roots, id => {
+    asked.push(id)
+    @held_by.get(id) else []
+  })
+
+  expect collection.freed == garbage.size and collection.foreign_ids == ids
+  expect asked.sorted() == ids
+  for at in List.filled_by(@objects.size, i => i).sorted_by(i => @objects[i].object.index) {
+    if not @lose_freed_values(at) { expect @heap.room(@objects[at].object) == rooms[at] }
+  }
+}
+
+// Returns whether the object lost any.
+fn World.lose_freed_values(edit self, at: Int) -> Bool {
+  live = @objects.map(plain => Value.object(plain.object))
+  edit plain = @objects[at]
+  kept = plain.properties.filter(((_, value)) => value is not :object(_) or live.has(value))
+  if not plain.is_weak or kept.size == plain.properties.size { return false }
+
+  plain.properties = kept
+  plain.is_outdated = false
+  for position in 0..kept.size { @note_given(at, position) }
+  true
 }
 
 fn World.note_given(edit self, at: Int, position: Int) {
@@ -292,6 +384,29 @@ test "it still does when wide objects widen slowly" (limit: DeletionLimit, seed:
   check_run(limit, 40, steps)
 }
 
+// Generated steps seldom build much before they collect it. These build tangled heaps first.
+test "it still does when tangled heaps are collected" (limit: DeletionLimit, seed: u64) {
+  var rng = random.new(seed)
+  steps = List.filled_by(120, _ => {
+    (pick, key) = (u8(rng.below(256)), u8(rng.below(5)))
+    match rng.below(30) {
+      0..=3 => Step.create
+      4 => :clone(pick)
+      5..=14 => :link(pick, key, random_reference(edit rng))
+      15..=16 => :hold(pick, random_reference(edit rng))
+      17..=18 => :make_weak(pick)
+      19 => :pin(pick)
+      20 => :unpin(pick)
+      21 if rng.below(2) == 0 => :make_dictionary(pick)
+      21 => :compact
+      22..=23 => :collect(List.filled_by(rng.below(5), _ => random_reference(edit rng)))
+      else => random_step(edit rng)
+    }
+  })
+
+  check_run(limit, 5, steps)
+}
+
 // The second compaction finds the same properties, and none of the history.
 test "the memory that compacting takes depends only on what the objects hold now" (
   limit: DeletionLimit,
@@ -314,6 +429,15 @@ fn random_step(edit rng: random.Rng) -> Step {
     10 if rng.below(8) == 0 => :compact
     11 => :layout(pick)
     else => :set(pick, key, random_value(edit rng))
+  }
+}
+
+fn random_reference(edit rng: random.Rng) -> Reference {
+  pick = u8(rng.below(256))
+  match rng.below(8) {
+    0 => :freed(pick)
+    1..=2 => :foreign(pick)
+    else => :live(pick)
   }
 }
 
