@@ -40,6 +40,8 @@ fn with_shapes(edit heap: Heap, names: [Name], count: Int) -> Int {
 
   var total =
     timed("shapes: get", passes * count * names.size, () => sum(edit heap, objects, names))
+  roots = objects.map(Value.object)
+  _ = timed("shapes: collect", count, () => heap.collect(roots))
   heap.set(objects[0], names[0], :int(1 << 20))
   timed(
     "shapes: migrate",
@@ -49,7 +51,9 @@ fn with_shapes(edit heap: Heap, names: [Name], count: Int) -> Int {
 
   timed("shapes: delete", count, () => for object in objects { heap.delete(object, names[1]) })
   timed("shapes: compact", count, () => heap.compact())
-  total + sum(edit heap, objects, names[2..])
+  total += sum(edit heap, objects, names[2..])
+  timed("shapes: free", count, () => for object in objects { heap.free(object) })
+  total
 }
 
 fn sum(edit heap: Heap, objects: [Object], names: [Name]) -> Int {

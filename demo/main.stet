@@ -1,4 +1,5 @@
 // A tour of the package: two points share a shape, one outgrows a field, and the other catches up.
+// Then a collection frees what the script can no longer reach.
 
 import shapes { Heap, Object, Value }
 
@@ -29,6 +30,28 @@ fn main() {
   heap.delete(far, y)
   Console.print("A second one passes it:")
   print_object(edit heap, "far", far)
+  show_collection(edit heap, near, far)
+}
+
+// A weak cache holds both points, and the script has only a closure that captured `near`.
+fn show_collection(edit heap: Heap, near: Object, far: Object) {
+  cache = heap.create()
+  heap.make_weak(cache)
+  heap.pin(cache)  // It belongs to native code, so no root leads to it.
+  for (text, point) in [("near", near), ("far", far)] {
+    name = heap.name(text)
+    heap.set(cache, name, :object(point))
+  }
+
+  Console.print("A pinned, weak cache holds both points:")
+  print_object(edit heap, "cache", cache)
+
+  captures: List<List<Value>> = [[:object(near)], [:object(far)]]
+  collection = heap.collect([:foreign(0)], id => captures[id])
+  Console.print(
+    "Collecting from closure 0 frees {collection.freed}, and keeps closures {collection.foreign_ids}:"
+  )
+  print_object(edit heap, "cache", cache)
 }
 
 // Prints each property, with the bytes that hold it.

@@ -1,6 +1,6 @@
 import system { FakeLog, FakeStdout }
 
-test "the tour shows sharing, widening, migration and the switch to a dictionary" {
+test "the tour shows sharing, widening, migration, the switch to a dictionary and a collection" {
   var stdout = FakeStdout.new()
   with Console = edit stdout, Log = FakeLog.new() { main() }
   expect stdout.out.utf8_lossy().lines() == [
@@ -14,5 +14,9 @@ test "the tour shows sharing, widening, migration and the switch to a dictionary
     "  far: y = 0.5 (bytes 0..2), label = summit (bytes 2..3)",
     "A second one passes it:",
     "  far: label = summit (in a dictionary)",
+    "A pinned, weak cache holds both points:",
+    "  cache: near = object 0 (bytes 0..1), far = object 1 (bytes 1..2)",
+    "Collecting from closure 0 frees 1, and keeps closures [0]:",
+    "  cache: near = object 0 (bytes 0..1)",
   ]
 }
