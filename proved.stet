@@ -16,6 +16,9 @@ pub type Call =
   | make_dictionary(Object)
   | free(Object)
   | compact
+  | pin(Object)
+  | unpin(Object)
+  | make_weak(Object)
 
 fn make(edit heap: Heap, call: Call) {
   match call {
@@ -29,6 +32,9 @@ fn make(edit heap: Heap, call: Call) {
     :make_dictionary(object) => heap.make_dictionary(object)
     :free(object) => heap.free(object)
     :compact => heap.compact()
+    :pin(object) => heap.pin(object)
+    :unpin(object) => heap.unpin(object)
+    :make_weak(object) => heap.make_weak(object)
   }
 }
 

@@ -112,7 +112,7 @@ pub fn Heap.text(self, name: Name) -> Str { @names.key_at(name.index) }
 pub fn Heap.create(edit self) -> Object {
   claim identical(
     @contents(result),
-    some(Contents { listing: [], is_dictionary: false, deletions: 0 }),
+    some(Contents { listing: [], is_dictionary: false, deletions: 0, pins: 0, is_weak: false }),
   )
   claim (old self).contents(result) is none and not (old self).has_expired(result)
   claim @changed_only(old self, result)
@@ -132,11 +132,12 @@ pub fn Heap.create(edit self) -> Object {
 // on, every call but `is_live` panics if it's asked about this object. Freeing a pinned one panics.
 pub fn Heap.free(edit self, object: Object) {
   claim @has_expired(object) and @changed_only(old self, object)
+  claim (old self).contents(object) is some(was) and was.pins == 0
 
   slot = @slot(object)
   if slot.has_retention() {
     if @is_pinned(object) { panic("a pinned object can't be freed") }
-    @retentions.swap_remove(object.index)
+    @set_retention(object, Retention {})
   }
 
   if slot.shape == in_dictionary {
@@ -234,6 +235,7 @@ pub fn Heap.delete(edit self, object: Object, name: Name) -> ignorable Value? {
     is_counted = result is not none and not was.is_dictionary
     now.is_dictionary == (was.is_dictionary or (is_counted and was.deletions + 1 > @deletion_limit))
       and (now.is_dictionary or now.deletions == was.deletions + Int(is_counted))
+      and (now.pins, now.is_weak) == (was.pins, was.is_weak)
   }
 
   claim @changed_only(old self, object) and @is_up_to_date(object)
@@ -454,6 +456,10 @@ fn Heap.remove_freed_values(edit self, object: Object) {
   kept = properties.filter(property => not (property.value is :object(held) and not @is_live(held)))
   if kept.size == properties.size { return }
 
+  proof listings.filter_has_no_name_twice(
+    properties,
+    property => not (property.value is :object(held) and not @is_live(held)),
+  )
   slot = @slot(object)
   if slot.shape == in_dictionary {
     @dictionary(slot) = Dictionary.of(kept)
@@ -464,26 +470,47 @@ fn Heap.remove_freed_values(edit self, object: Object) {
 
 // Keeps an object from being freed. Pins count, so each needs an `unpin` of its own.
 pub fn Heap.pin(edit self, object: Object) {
+  claim (old self).contents(object) is some(was)
+    and identical(@contents(object), some(Contents { ..was, pins: was.pins + 1 }))
+  claim @changed_only(old self, object) and @touched_nothing(old self)
+
   retention = @retention(object)
   @set_retention(object, Retention { ..retention, pins: retention.pins + 1 })
 }
 
 // Takes one pin off an object, and panics if it has none.
 pub fn Heap.unpin(edit self, object: Object) {
+  claim (old self).contents(object) is some(was)
+    and was.pins > 0
+    and identical(@contents(object), some(Contents { ..was, pins: was.pins - 1 }))
+  claim @changed_only(old self, object) and @touched_nothing(old self)
+
   retention = @retention(object)
   if retention.pins == 0 { panic("this object isn't pinned") }
   @set_retention(object, Retention { ..retention, pins: retention.pins - 1 })
 }
 
-pub fn Heap.is_pinned(self, object: Object) -> Bool { @retention(object).pins > 0 }
+pub fn Heap.is_pinned(self, object: Object) -> Bool {
+  claim @contents(object) is some(contents) and result == (contents.pins > 0)
+
+  @retention(object).pins > 0
+}
 
 // Makes an object weak for good. Its properties then keep no object alive, and each collection
 // removes those that hold a freed one. Its foreign ids stay reachable, with all that they hold.
 pub fn Heap.make_weak(edit self, object: Object) {
+  claim (old self).contents(object) is some(was)
+    and identical(@contents(object), some(Contents { ..was, is_weak: true }))
+  claim @changed_only(old self, object) and @touched_nothing(old self)
+
   @set_retention(object, Retention { ..@retention(object), is_weak: true })
 }
 
-pub fn Heap.is_weak(self, object: Object) -> Bool { @retention(object).is_weak }
+pub fn Heap.is_weak(self, object: Object) -> Bool {
+  claim @contents(object) is some(contents) and result == contents.is_weak
+
+  @retention(object).is_weak
+}
 
 // Every call that's given an object comes through here before it reads or changes anything.
 inline fn Heap.slot(self, object: Object) -> Slot {
@@ -505,6 +532,8 @@ fn Heap.dictionary(self, slot: Slot) -> edit Dictionary { @dictionaries[slot.add
 
 // Returns an object's properties without touching it.
 fn Heap.peek(self, object: Object) -> List<Property> {
+  claim @is_live(object) and identical(result, @listing_of(object)) and has_no_name_twice(result)
+
   slot = @slot(object)
   if slot.shape == in_dictionary { return @dictionary(slot).properties() }
   slot.properties(@tree, @arena.bytes)
@@ -515,6 +544,8 @@ fn Heap.retention(self, object: Object) -> Retention {
 }
 
 fn Heap.set_retention(edit self, object: Object, retention: Retention) {
+  proved require @is_live(object)
+
   is_default = retention == Retention {}
   if is_default {
     @retentions.swap_remove(object.index)
@@ -523,6 +554,10 @@ fn Heap.set_retention(edit self, object: Object, retention: Retention) {
   }
 
   @slots[object.index].flag_retention(not is_default)
+  proof {
+    unfold (old @slots)[object.index].is_sound(@tree, @arena)
+    unfold @slots[object.index].is_sound(@tree, @arena)
+  }
 }
 
 // Migrates an object if it's outdated, and returns its slot.
@@ -673,20 +708,30 @@ pub proof fn objects_built_alike_share_a_shape(heap: Heap, a: Object, b: Object)
 // The claims on the public methods are written in these terms, which are never compiled.
 
 // All that decides how an object behaves. The deletions stop counting once it's a dictionary.
-pub spec data Contents { listing: List<Property>, is_dictionary: Bool, deletions: Int }
+pub spec data Contents {
+  listing: List<Property>,
+  is_dictionary: Bool,
+  deletions: Int,
+  pins: Int,
+  is_weak: Bool,
+}
 
 // An object's contents, or none if it isn't live.
 pub spec fn Heap.contents(self, object: Object) -> Contents? {
   slot = try @slots.get(object.index)
   if slot.generation != object.generation or slot.shape == vacant { return none }
-  if slot.shape == in_dictionary and slot.address < @dictionaries.size {
-    Contents {
-      listing: @dictionaries[slot.address].dictionary.listing,
-      is_dictionary: true,
-      deletions: slot.deletions,
-    }
-  } else {
-    Contents { listing: slot.listing, is_dictionary: false, deletions: slot.deletions }
+  is_dictionary = slot.shape == in_dictionary and slot.address < @dictionaries.size
+  retention = if slot.has_retention() { @retentions.get(object.index) } else { none }
+  Contents {
+    listing: if is_dictionary {
+      @dictionaries[slot.address].dictionary.listing
+    } else {
+      slot.listing
+    },
+    is_dictionary,
+    deletions: slot.deletions,
+    pins: retention?.pins else 0,
+    is_weak: retention?.is_weak else false,
   }
 }
 
@@ -739,4 +784,19 @@ pub spec fn Heap.is_up_to_date(self, object: Object) -> Bool {
   @contents(object) is some(contents)
     and (contents.is_dictionary
       or @tree.is_current(@slots[object.index].shape, @slots[object.index].version))
+}
+
+// Whether an object has the shape, the layout and the block that it had, and so hasn't migrated.
+pub spec fn Heap.is_in_place(self, before: Heap, object: Object) -> Bool {
+  @compactions == before.compactions
+    and @slots.get(object.index) is some(now)
+    and before.slots.get(object.index) is some(was)
+    and (now.shape, now.version, now.block()) == (was.shape, was.version, was.block())
+}
+
+// Whether no object has migrated, changed its shape or been outdated.
+pub spec fn Heap.touched_nothing(self, before: Heap) -> Bool {
+  identical(@tree, before.tree) and every object: Object {
+    if before.contents(object) is not none { @is_in_place(before, object) }
+  }
 }
