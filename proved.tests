@@ -8,3 +8,15 @@ test "each law returns after a widening, a compaction and a reused index" {
   expect name_before_and_after(edit heap, "x", [:name("y"), :compact]) == (x, x)
   expect not is_live_after_free(edit heap, object, [:create])
 }
+
+test "each law returns after a collection" {
+  var heap = Heap()
+  (object, held, x) = (heap.create(), heap.create(), heap.name("x"))
+  runtime = Runtime { held: Map.of_pairs([(1, [:object(object)])]) }
+  calls = [Call.create, :make_weak(held), :collect([:foreign(1)], runtime)]
+  expect store_then_read(edit heap, object, x, :object(held), calls) == Value.object(held)
+  expect list_before_and_after(edit heap, object, calls).1.size == 1
+  expect not dangles_after_collect(edit heap, object, x, [:foreign(1)], runtime)
+  expect collect_or_fail(edit heap, [:foreign(2)], runtime) fails UnknownId { id: 2 }
+  expect is_live_while_pinned(edit heap, object, [:collect([], runtime)])
+}

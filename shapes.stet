@@ -16,7 +16,7 @@ import ./src/listings { after_delete, after_set, has_no_name_twice, value_in }
 import ./src/tree { ShapeId, Tree, Version, last_shape, latest, root }
 import ./src/values { Encoded, decode, encode }
 
-part src/marks, src/proofs/heap, src/slots
+part src/marks, src/proofs/heap, src/proofs/marks, src/slots
 
 pub type Value = values.Value
 pub type Kind = values.Kind
@@ -133,6 +133,7 @@ pub fn Heap.create(edit self) -> Object {
 pub fn Heap.free(edit self, object: Object) {
   claim @has_expired(object) and @changed_only(old self, object)
   claim (old self).contents(object) is some(was) and was.pins == 0
+  claim @moved_no_other(old self, object) and @object_count == old @object_count - 1
 
   slot = @slot(object)
   if slot.has_retention() {
@@ -422,9 +423,57 @@ pub fn Heap.collect<E>(
   roots: [Value],
   held_by: fn(u64) -> List<Value> fails E = nothing_held,
 ) -> ignorable Collection fails E {
+  // Just the reachable objects survive, and all that changes is what the weak ones lose.
+  claim if succeeds {
+    every object: Object {
+      if (old self).contents(object) is some(was)
+          and (old self).can_reach(roots, held_by, :object(object)) {
+        identical(@contents(object), some(@after_sweep(was)))
+      } else {
+        @contents(object) is none
+      }
+    }
+  }
+
+  // The roots and the pinned objects survive, whatever the runtime says.
+  claim every object: Object {
+    if (old self).contents(object) is not none and (old self).is_root(roots, :object(object)) {
+      @contents(object) is not none
+    }
+  }
+
+  claim @only_freed_or_swept(old self)
+  claim if succeeds {
+    result.freed == old @object_count - @object_count
+  } else {
+    identical(self, old self)
+  }
+
+  claim if succeeds {
+    ids = result.foreign_ids
+    (every i in 1..ids.size { ids[i - 1] < ids[i] }) and every id: u64 {
+      ids.has(id) == (old self).can_reach(roots, held_by, :foreign(id))
+    }
+  }
+
   marks = @mark_reachable(roots, held_by)
+  prove every object: Object {
+    if @contents(object) is not none {
+      marks.objects[object.index] == marks.has(self, :object(object))
+    }
+  }
+
+  prove every id: u64 { marks.foreign_ids.has(id) == marks.has(self, :foreign(id)) }
+  prove every object: Object {
+    if @is_root(roots, :object(object)) { @can_reach(roots, held_by, :object(object)) }
+  } by {
+    root_is_reachable(self, roots, held_by, :object(object))
+  }
+
   freed = @free_unmarked(marks.objects)
+  spec unswept = self
   @sweep_weak_objects()
+  proof sweeps_agree(unswept, self)
   Collection { freed, foreign_ids: marks.foreign_ids.keys().sorted() }
 }
 
@@ -432,8 +481,32 @@ pub fn Heap.collect<E>(
 pub fn nothing_held(_id: u64) -> List<Value> { [] }
 
 fn Heap.free_unmarked(edit self, is_marked: [Bool]) -> Size {
+  proved require is_marked.size == @slots.size
+  claim every object: Object {
+    identical(
+      @contents(object),
+      if is_marked.get(object.index) == true { (old self).contents(object) } else { none },
+    )
+  }
+
+  claim @only_freed_or_swept(old self) and result == old @object_count - @object_count
+
   var freed = 0
   for index in 0..@slots.size {
+    invariant @only_freed_or_swept(old self)
+    invariant every object: Object {
+      identical(
+        @contents(object),
+        if object.index >= index or is_marked[object.index] {
+          (old self).contents(object)
+        } else {
+          none
+        },
+      )
+    }
+
+    invariant freed == old @object_count - @object_count
+
     if not is_marked[index] and @object_at(index) is some(object) {
       @free(object)
       freed += 1
@@ -444,7 +517,32 @@ fn Heap.free_unmarked(edit self, is_marked: [Bool]) -> Size {
 }
 
 fn Heap.sweep_weak_objects(edit self) {
+  claim @only_freed_or_swept(old self) and @object_count == old @object_count
+  claim every object: Object {
+    identical(
+      @contents(object),
+      if (old self).contents(object) is some(was) {
+        some((old self).after_sweep(was))
+      } else {
+        none
+      },
+    )
+  }
+
   for index in 0..@slots.size {
+    invariant @only_freed_or_swept(old self) and @object_count == old @object_count
+    invariant every object: Object {
+      identical(
+        @contents(object),
+        if object.index < index and (old self).contents(object) is some(was) {
+          some((old self).after_sweep(was))
+        } else {
+          (old self).contents(object)
+        },
+      )
+    }
+
+    proof sweeps_agree(old self, self)
     if @object_at(index) is some(object) and @is_weak(object) { @remove_freed_values(object) }
   }
 }
@@ -452,8 +550,18 @@ fn Heap.sweep_weak_objects(edit self) {
 // Removes the properties that hold freed objects. They all go in one pass, since deleting each in
 // turn would take quadratic time, add shapes on the way and count toward the limit.
 fn Heap.remove_freed_values(edit self, object: Object) {
+  claim (old self).contents(object) is some(was)
+    and identical(
+      @contents(object),
+      some(Contents { ..was, listing: (old self).without_freed(was.listing) }),
+    )
+  claim @changed_only(old self, object)
+    and @only_freed_or_swept(old self)
+    and @object_count == old @object_count
+
   properties = @peek(object)
   kept = properties.filter(property => not (property.value is :object(held) and not @is_live(held)))
+  prove identical(kept, @without_freed(properties))
   if kept.size == properties.size { return }
 
   proof listings.filter_has_no_name_twice(
@@ -654,6 +762,7 @@ fn Heap.rebuild(edit self, object: Object, properties: [Property]) {
   claim (old self).contents(object) is some(was)
     and identical(@contents(object), some(Contents { ..was, listing: properties }))
   claim @changed_only(old self, object) and @is_up_to_date(object)
+  claim differ_only_at(old @slots, @slots, object.index) and @compactions == old @compactions
 
   shape = @tree.shape_for(properties)
   proof tree_grew(@slots, old @tree, @tree, @arena)
@@ -786,17 +895,104 @@ pub spec fn Heap.is_up_to_date(self, object: Object) -> Bool {
       or @tree.is_current(@slots[object.index].shape, @slots[object.index].version))
 }
 
-// Whether an object has the shape, the layout and the block that it had, and so hasn't migrated.
+// Whether an object has the shape, the layout and the room that it had, and so hasn't migrated.
 pub spec fn Heap.is_in_place(self, before: Heap, object: Object) -> Bool {
   @compactions == before.compactions
     and @slots.get(object.index) is some(now)
     and before.slots.get(object.index) is some(was)
-    and (now.shape, now.version, now.block()) == (was.shape, was.version, was.block())
+    and (now.shape, now.version, now.block().class) == (was.shape, was.version, was.block().class)
 }
 
 // Whether no object has migrated, changed its shape or been outdated.
 pub spec fn Heap.touched_nothing(self, before: Heap) -> Bool {
   identical(@tree, before.tree) and every object: Object {
     if before.contents(object) is not none { @is_in_place(before, object) }
+  }
+}
+
+pub spec fn Heap.moved_no_other(self, before: Heap, object: Object) -> Bool {
+  every other: Object {
+    if other != object and before.contents(other) is not none { @is_in_place(before, other) }
+  }
+}
+
+// Whether the objects that are gone can never come back, and each of the rest is in place unless it
+// has lost properties.
+pub spec fn Heap.only_freed_or_swept(self, before: Heap) -> Bool {
+  (@deletion_limit, @slots.size, @compactions)
+      == (before.deletion_limit, before.slots.size, before.compactions)
+    and (every object: Object {
+      if before.has_expired(object) { @has_expired(object) }
+    })
+    and every object: Object {
+      if before.contents(object) is some(was) {
+        if @contents(object) is some(now) {
+          now.listing.size < was.listing.size or @is_in_place(before, object)
+        } else {
+          @has_expired(object)
+        }
+      }
+    }
+}
+
+// What a collection leaves of a survivor.
+pub spec fn Heap.after_sweep(self, was: Contents) -> Contents {
+  if was.is_weak { Contents { ..was, listing: @without_freed(was.listing) } } else { was }
+}
+
+// The properties that don't hold a freed object, in order.
+pub spec fn Heap.without_freed(self, listing: [Property]) -> [Property] {
+  opaque
+
+  claim result.size <= listing.size
+
+  listing.filter(property => not (property.value is :object(held) and @contents(held) is none))
+}
+
+// Values that start at a root, and each of which leads to the next.
+pub spec data Route { steps: List<Value> }
+
+pub spec fn Heap.can_reach<E>(
+  self,
+  roots: [Value],
+  held_by: fn(u64) -> List<Value> fails E,
+  value: Value,
+) -> Bool {
+  opaque
+  any route: Route { @is_route_to(roots, held_by, route, value) }
+}
+
+pub spec fn Heap.is_route_to<E>(
+  self,
+  roots: [Value],
+  held_by: fn(u64) -> List<Value> fails E,
+  route: Route,
+  value: Value,
+) -> Bool {
+  steps = route.steps
+  steps.size > 0
+    and @is_root(roots, steps[0])
+    and identical(steps[steps.size - 1], value)
+    and every i in 1..steps.size { @leads_to(steps[i - 1], steps[i], held_by) }
+}
+
+pub spec fn Heap.is_root(self, roots: [Value], value: Value) -> Bool {
+  roots.has(value)
+    or (value is :object(object) and @contents(object) is some(contents) and contents.pins > 0)
+}
+
+// Whether one value keeps another reachable.
+pub spec fn Heap.leads_to<E>(
+  self,
+  holder: Value,
+  held: Value,
+  held_by: fn(u64) -> List<Value> fails E,
+) -> Bool {
+  match holder {
+    :object(object) => @contents(object) is some(contents)
+      and not (contents.is_weak and held is :object(_))
+      and any property in contents.listing { property.value == held }
+    :foreign(id) => held_by(id) returns answer and answer.has(held)
+    else => false
   }
 }
