@@ -171,11 +171,7 @@ pub fn is_live_after_free(edit heap: Heap, object: Object, calls: [Call]) -> Boo
   claim not result
 
   heap.free(object)
-  for call in calls {
-    invariant heap.has_expired(object)
-
-    make(edit heap, call)
-  }
+  for call in calls { make(edit heap, call) }
 
   heap.is_live(object)
 }

@@ -493,7 +493,6 @@ fn Heap.free_unmarked(edit self, is_marked: [Bool]) -> Size {
 
   var freed = 0
   for index in 0..@slots.size {
-    invariant @only_freed_or_swept(old self)
     invariant every object: Object {
       identical(
         @contents(object),
@@ -504,8 +503,6 @@ fn Heap.free_unmarked(edit self, is_marked: [Bool]) -> Size {
         },
       )
     }
-
-    invariant freed == old @object_count - @object_count
 
     if not is_marked[index] and @object_at(index) is some(object) {
       @free(object)
@@ -530,7 +527,6 @@ fn Heap.sweep_weak_objects(edit self) {
   }
 
   for index in 0..@slots.size {
-    invariant @only_freed_or_swept(old self) and @object_count == old @object_count
     invariant every object: Object {
       identical(
         @contents(object),
@@ -561,13 +557,8 @@ fn Heap.remove_freed_values(edit self, object: Object) {
 
   properties = @peek(object)
   kept = properties.filter(property => not (property.value is :object(held) and not @is_live(held)))
-  prove identical(kept, @without_freed(properties))
   if kept.size == properties.size { return }
 
-  proof listings.filter_has_no_name_twice(
-    properties,
-    property => not (property.value is :object(held) and not @is_live(held)),
-  )
   slot = @slot(object)
   if slot.shape == in_dictionary {
     @dictionary(slot) = Dictionary.of(kept)

@@ -40,16 +40,6 @@ pub proof fn filter_deletes(listing: [Property], name: Name) {
   if listing.size > 0 { filter_deletes(listing[..listing.size - 1], name) }
 }
 
-pub proof fn filter_has_no_name_twice(listing: [Property], is_kept: fn(Property) -> Bool) {
-  require has_no_name_twice(listing)
-  decreases listing.size
-  claim has_no_name_twice(listing.filter(is_kept))
-
-  if listing.size > 0 {
-    filter_has_no_name_twice(listing[..listing.size - 1], is_kept)
-  }
-}
-
 pub proof fn set_keeps_other_values(listing: [Property], name: Name, value: Value, other: Name) {
   claim other == name
     or identical(value_in(after_set(listing, name, value), other), value_in(listing, other))

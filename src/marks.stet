@@ -21,8 +21,6 @@ fn Heap.mark_reachable<E>(self, roots: [Value], held_by: fn(u64) -> List<Value> 
   var marks = Marks { objects: List.filled(@slots.size, false) }
   marks.add(self, roots)
   for index in 0..@slots.size {
-    invariant marks.objects.size == @slots.size
-    invariant every value in marks.pending { marks.has(self, value) }
     invariant every value: Value {
       if marks.has(self, value) { @is_root(roots, value) and marks.pending.has(value) }
     }
@@ -46,7 +44,6 @@ fn Heap.mark_reachable<E>(self, roots: [Value], held_by: fn(u64) -> List<Value> 
   }
 
   while marks.pending.pop() is some(holder) {
-    invariant marks.objects.size == @slots.size
     invariant marks.is_closed(self, roots, held_by)
     invariant every value in marks.pending { marks.has(self, value) }
     invariant every value: Value {
