@@ -31,7 +31,10 @@ demo/main.stet is a longer tour. Build and run it with `stet build demo/main.ste
 |-|-|
 | `Heap(deletion_limit: 8)` | Makes a heap. Use its Objects, Names and Shapes with no other. |
 | `name(text)`, `text(name)` | Intern a text, and get it back. A name lasts as long as the heap. |
-| `create()`, `free(object)`, `is_live(object)` | Manage objects. Nothing is collected for you, and using a freed object panics. |
+| `create()`, `free(object)`, `is_live(object)` | Manage objects. Using a freed object panics, and so does freeing a pinned one. |
+| `collect(roots)`, `collect(roots, held_by)` | Frees the objects that can't be reached. Returns how many, and the reachable foreign ids. |
+| `pin(object)`, `unpin(object)`, `is_pinned(object)` | Keep an object alive for native code. Pins count, and unpinning an object that has none panics. |
+| `make_weak(object)`, `is_weak(object)` | Stop an object's properties from keeping objects alive, for good. |
 | `get(object, name)` | Returns a value, or none if the property is missing. |
 | `set(object, name, value)` | Stores a value. A new property goes last. |
 | `delete(object, name)` | Removes a property and returns its value. The deletion that passes the limit switches the object to a private dictionary. |
@@ -40,6 +43,34 @@ demo/main.stet is a longer tour. Build and run it with `stet build demo/main.ste
 | `shape_of(object)`, `layout(object)` | Return its shape, or its fields' offsets and representations. Both are none for a dictionary. |
 | `is_outdated(object)`, `room(object)`, `usage()` | Show what the heap is doing. |
 | `compact()` | Gives back spare room and unused shapes, and narrows fields to what they hold now. |
+
+## Collecting
+The heap collects when you call `collect`, and only then.
+
+```stet
+import local/shapes { Heap, Value }
+
+fn main() {
+  var heap = Heap()
+  (callback, entry) = (heap.name("callback"), heap.name("entry"))
+  (globals, captured, cache, stale) = (heap.create(), heap.create(), heap.create(), heap.create())
+
+  closures: List<List<Value>> = [[:object(captured)]]  // What each of your own closures holds.
+  heap.set(globals, callback, :foreign(0))
+  heap.set(cache, entry, :object(stale))
+  heap.make_weak(cache)
+  heap.pin(cache)
+
+  collection = heap.collect([:object(globals)], id => closures[id])
+  Console.print("{collection.freed} {collection.foreign_ids}")  // 1 [0]
+  Console.print("{heap.is_live(captured)} {heap.is_live(stale)}")  // true false
+  Console.print("{heap.property_count(cache)}")  // 0
+}
+```
+
+- **What's kept.** The roots and the pinned objects are reachable, and so is what a reachable object or foreign id holds. Every other object is freed, cycles included. A freed object's handle leads nowhere, and is no error.
+- **Foreign ids.** `held_by` is called once for each reachable id, and for no other. Without it, they hold nothing. `foreign_ids` lists them in ascending order, so that you can drop the rest of your own. `held_by` can't use the heap. If it fails, `collect` passes that on and changes nothing.
+- **Weak objects.** Their properties keep no object alive, but their foreign ids stay reachable, with all that those hold. A collection removes each property that holds a freed object, whenever that was freed. The object changes shape as after a deletion, which may outdate others, but nothing counts toward the limit. Objects that aren't weak go on holding freed handles.
 
 ## Values and their sizes
 | Value | 1 byte | 2 bytes | 4 bytes | 8 bytes |
@@ -64,12 +95,17 @@ Migrating one of those takes 80 ns, and deleting a property 220 ns. Both take ti
 
 Each new list of names adds a shape, of some 200 bytes, which stays until `compact`. One that branches off from an earlier list takes about 35 more for each name before the branch. A deletion can add a shape for each property after the deleted one. Call `make_dictionary` on an object that a script uses as a hash table, and it has none of these costs.
 
+A collection takes time in step with the heap's size. Keeping one of the objects above takes a little longer than migrating it, and a chain of two million takes about 0.1 s. It migrates no object, and changes no survivor's shape or room, except for a weak one that loses properties. Names stay, and unused shapes wait for `compact`. That includes those that a weak object leaves behind at each loss, so a large cache is best made a dictionary. Only an object that's pinned or weak takes memory for that, as an entry in a table.
+
 ## What's proved
 The claims on `Heap`'s methods compare each object with a plain list of properties. They hold after any calls, for objects of any size, with a shape or a dictionary, and whether or not a lookup is cached. proved.stet has the main ones as a user would meet them.
 
-- `get` returns the value that was last stored, bit for bit, and `properties` lists them in the order that they were added. `set` and `delete` change just the property that they name.
+- `get` returns the value that was last stored, bit for bit, and `properties` lists them in the order that they were added, apart from what a collection takes from a weak object. `set` and `delete` change just the property that they name.
 - Widening, migrating, compacting and switching to a dictionary never change a value or the order.
 - Changing one object never changes another's properties. A freed object's handle is never live again.
+- A collection frees every object that can't be reached, and none that can. It reports just the reachable foreign ids, ascending and each once, and `freed` is how far `usage().objects` has fallen. This is proved for any `held_by` that looks its answers up in a table.
+- A collection changes no survivor's values, order or count of deletions, except that a weak object loses just the properties that hold freed objects. A survivor that loses none isn't migrated, and keeps its shape and room. If `held_by` fails, nothing changes.
+- Pins count, and a pinned object stays live until it's unpinned. Only `pin`, `unpin` and `make_weak` change a live object's pins or weakness, and they migrate nothing and change no shape.
 - Two objects that aren't dictionaries share a shape just if they have the same names in the same order.
 - An object becomes a dictionary on the deletion that passes its heap's limit, or by `make_dictionary`, and in no other way.
 - An object isn't outdated after `get`, `set`, `delete`, `properties`, `layout` or `compact`.
@@ -86,6 +122,7 @@ tests/model.tests runs generated steps beside plain lists, on objects of up to 4
 - an object is outdated exactly when one of its fields has widened since it was last touched;
 - a list of names keeps its Shape until `compact`, and gets a new one then;
 - `usage` adds up, and `compact` drops the vacant room and the unused shapes;
-- the memory that `compact` takes depends only on what the objects hold now.
+- the memory that `compact` takes depends only on what the objects hold now;
+- `held_by` is called once for each reachable id and for no other, and a collection is just as right when it has effects.
 
-tests/room.tests tries the learned room on generated histories. The default deletion limit, the sizes in the table above and the reuse of freed memory have example tests. test/large.stet runs a million objects, and objects with 200,000 properties. No test reaches the heap's capacity.
+tests/room.tests tries the learned room on generated histories. The default deletion limit, the sizes in the table above and the reuse of freed memory have example tests. test/large.stet runs a million objects and objects with 200,000 properties, and times collecting a chain of two million and a weak object with 100,000 properties. No test reaches the heap's capacity.
