@@ -14,6 +14,8 @@ None.
 8. A collection frees every object that I can't reach, and none that I can. I can reach the roots, the pinned objects, and what a reachable object or foreign id holds. A weak object leads only to its foreign ids, and a freed object's handle leads nowhere.
 9. A collection never changes a survivor's values or their order, except that a weak object loses just the properties that hold freed objects.
 10. A collection never turns an object into a dictionary, or brings it nearer to becoming one.
+11. After compacting, the heap has no slot above its highest live object.
+12. Compacting leaves every live object with the handle, values, order, pins and weakness that it had.
 
 ## Other rules
 - A shape depends on the names and their order alone. A new kind of value widens the field for every object that has it.
@@ -29,4 +31,6 @@ None.
 - Pins and weakness last through migrating, deleting, compacting and switching to a dictionary, and the next object to use a freed one's index has neither. Making an object weak twice is no error.
 - A weak object is itself freed unless it's reachable, and then its foreign ids aren't reachable through it. Pinning one doesn't make it keep its objects.
 - A property may go on holding a freed object, which `is_live` detects. In a weak object, it does so until the next collection. An index is retired after 65,535 objects have used it.
+- The vacant slot that was freed last is reused first, and a collection frees in the order of the indexes. Compacting keeps that order for the slots that stay. When none is left to use, the heap grows from its end.
+- An index whose slot was given back still counts the objects that have used it, so rule 3 holds when the heap grows over it again. A retired slot is given back like any other. It stays retired: the heap grows past it, and it counts as a slot again.
 - A heap has room for 2^32 objects, about as many names and shapes, 16 GiB of fields, and 4 GiB in one object. Going past either of the last two panics. Going past another stops the program, as running out of memory does.
