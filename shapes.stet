@@ -36,6 +36,7 @@ pub Shape is Equal
 pub data Usage {
   objects: Size,
   dictionaries: Size,  // How many of the objects have one.
+  slots: Size,         // In use or not.
   shapes: Size,        // This counts the empty shape, and those that objects only passed through.
   field_bytes: Size,   // The room that objects have, whether or not their fields fill it.
   vacant_bytes: Size,  // The room that they've left behind, which waits for another object.
@@ -340,6 +341,7 @@ pub fn Heap.usage(self) -> Usage {
   Usage {
     objects: @object_count,
     dictionaries: @dictionaries.size,
+    slots: @slots.size,
     shapes: @tree.shape_count(),
     field_bytes: @arena.bytes.size - @arena.vacant_bytes,
     vacant_bytes: @arena.vacant_bytes,

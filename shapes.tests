@@ -298,11 +298,11 @@ test "compacting drops what only freed objects and overwritten values needed" {
   heap.put(kept, "x", :int(7))
   heap.free(gone)
   expect heap.usage()
-    == Usage { objects: 2, dictionaries: 0, shapes: 5, field_bytes: 12, vacant_bytes: 4 }
+    == Usage { objects: 2, dictionaries: 0, slots: 3, shapes: 5, field_bytes: 12, vacant_bytes: 4 }
 
   heap.compact()
   expect heap.usage()
-    == Usage { objects: 2, dictionaries: 0, shapes: 3, field_bytes: 8, vacant_bytes: 0 }
+    == Usage { objects: 2, dictionaries: 0, slots: 3, shapes: 3, field_bytes: 8, vacant_bytes: 0 }
   expect heap.listing(kept) == [("x", :int(7))]
 
   // The new shape for x has the id that the old one for a had.

@@ -57,6 +57,9 @@ type World {
   names: List<Name>,
   objects: List<Plain> = [],
   freed: List<Object> = [],
+  slot_count: Int = 0,
+  // The indexes that wait to be reused, in the order that they were freed.
+  vacant: List<u32> = [],
   held_by: Map<u64, List<Value>> = Map(),
   // A field is known by the names that lead up to it and include its own.
   fields: Map<List<Name>, Need> = Map(),
@@ -100,16 +103,16 @@ fn World.value(self, reference: Reference) -> Value {
 }
 
 fn World.run(edit self, step: Step) {
-  if @objects.is_empty() { @objects.push(Plain { object: @heap.create() }) }
+  if @objects.is_empty() { @create() }
   match step {
-    :create => @objects.push(Plain { object: @heap.create() })
+    :create => @create()
     :set(pick, key, value) => @set(Int(pick) % @objects.size, @name(key), value)
     :fill(pick, last, value) => for key in 0..=Int(last) % @names.size {
       @set(Int(pick) % @objects.size, @names[key], value)
     }
     :clone(pick) => {
       properties = @objects[Int(pick) % @objects.size].properties
-      @objects.push(Plain { object: @heap.create() })
+      @create()
       for (name, value) in properties { @set(@objects.size - 1, name, value) }
     }
     :get(pick, key) => @check_get(Int(pick) % @objects.size, @name(key))
@@ -122,6 +125,7 @@ fn World.run(edit self, step: Step) {
       for _ in 0..pins { @heap.unpin(object) }
       @heap.free(object)
       @freed.push(object)
+      @vacant.push(object.index)
     }
     :make_dictionary(pick) => {
       edit plain = @objects[Int(pick) % @objects.size]
@@ -160,10 +164,19 @@ fn World.run(edit self, step: Step) {
   expect @objects.all(plain => @heap.is_weak(plain.object) == plain.is_weak)
   expect not @freed.any(object => @heap.is_live(object))
   usage = @heap.usage()
-  expect usage.objects == @objects.size
+  expect usage.objects == @objects.size and usage.slots == @slot_count
   expect usage.dictionaries == @objects.count(plain => plain.is_dictionary)
   expect usage.field_bytes == @objects.sum(plain => @heap.room(plain.object))
   @check_sharing()
+}
+
+// No run here is long enough to retire an index.
+fn World.create(edit self) {
+  object = @heap.create()
+  expect object.index == (@vacant.pop() else u32(@slot_count))
+  expect object.generation == @freed.count(earlier => earlier.index == object.index)
+  if object.index == @slot_count { @slot_count += 1 }
+  @objects.push(Plain { object })
 }
 
 fn World.set(edit self, at: Int, name: Name, value: Value) {
@@ -237,6 +250,7 @@ fn World.collect(edit self, roots: [Value]) {
   garbage = @objects.map(plain => plain.object).filter(object => not reached.has(:object(object)))
   @objects.retain(plain => not garbage.has(plain.object))
   @freed.extend(garbage)
+  @vacant.extend(garbage.map(object => object.index).sorted())
   rooms = @objects.map(plain => @heap.room(plain.object))
 
   var asked = List<u64>()
