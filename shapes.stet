@@ -36,7 +36,7 @@ pub Shape is Equal
 pub data Usage {
   objects: Size,
   dictionaries: Size,  // How many of the objects have one.
-  slots: Size,         // In use or not.
+  slots: Size,         // In use or not. Only compacting lowers this.
   shapes: Size,        // This counts the empty shape, and those that objects only passed through.
   field_bytes: Size,   // The room that objects have, whether or not their fields fill it.
   vacant_bytes: Size,  // The room that they've left behind, which waits for another object.
@@ -70,6 +70,9 @@ pub type Heap {
   names: Map<Text, Name> = Map(),
   slots: List<Slot> = [],
   vacant_slots: List<u32> = [],
+  // The generation of each slot that `compact` has given back, from the highest index down to the
+  // one after the last slot. If those started over at 0, their old handles would be live again.
+  trimmed_generations: List<u16> = [],
   tree: Tree,
   arena: Arena,
   dictionaries: List<PrivateDictionary> = [],
@@ -124,9 +127,16 @@ pub fn Heap.create(edit self) -> Object {
     return values.object_at(index, @slots[index].generation)
   }
 
-  index = u32.of(@slots.size) else out_of_memory()
-  @slots.push(Slot {})
-  values.object_at(index, 0)
+  loop {
+    index = u32.of(@slots.size) else out_of_memory()
+    generation = @trimmed_generations.pop() else 0
+    if generation < last_generation {
+      @slots.push(Slot { generation })
+      return values.object_at(index, generation)
+    }
+
+    @slots.push(Slot { shape: vacant, generation })  // This index is still retired.
+  }
 }
 
 // Gives an object's memory back for later objects. Those that it refers to aren't freed. From now
@@ -349,13 +359,16 @@ pub fn Heap.usage(self) -> Usage {
 }
 
 // Lays out the live objects afresh. That drops vacant and spare room, the shapes that they don't
-// need and what was learned, and narrows each field to the values that it holds now. Objects and
-// Names stay valid. It visits every property, and holds the old and new layouts until it ends.
+// need, what was learned and the slots above the highest of them, and narrows each field to the
+// values that it holds now. Objects and Names stay valid. It visits every property, and holds the
+// old and new layouts until it ends.
 pub fn Heap.compact(edit self) {
   claim every object: Object { identical(@contents(object), (old self).contents(object)) }
   claim every object: Object { @has_expired(object) == (old self).has_expired(object) }
   claim every object: Object { @contents(object) is none or @is_up_to_date(object) }
   claim @deletion_limit == old @deletion_limit
+
+  @trim_slots()
 
   // All the fields are widened before any is written, so that no object ends up outdated. Objects
   // are read as they are, since migrating them could take many times the memory that they'll need.
@@ -415,6 +428,28 @@ pub fn Heap.compact(edit self) {
   @tree = new_tree
   @arena = new_arena
   @compactions += 1
+}
+
+// Gives back the slots above the highest live object, and keeps only their generations.
+fn Heap.trim_slots(edit self) {
+  kept = if @slots.find_last_where(slot => slot.shape != vacant) is some(last) {
+    last + 1
+  } else {
+    0
+  }
+
+  if kept == @slots.size { return }
+
+  // If the generations will outnumber the slots that stay, they get room for those too. Then no
+  // later compaction has to copy more of them than it has slots.
+  count = @slots.size - kept
+  @trimmed_generations.reserve_exact(count + min(kept, @trimmed_generations.size + count))
+  for index in reverse kept..@slots.size { @trimmed_generations.push(@slots[index].generation) }
+
+  @slots.truncate(kept)
+  @slots.shrink_to_fit()
+  @vacant_slots.retain(index => index < kept)
+  @vacant_slots.shrink_to_fit()
 }
 
 // Frees every object that can't be reached from the roots or from a pinned object. `held_by`

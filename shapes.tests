@@ -225,6 +225,36 @@ test "a slot is retired before its generation can wrap around" {
   expect heap.create().index == 1 and not heap.is_live(first)
 }
 
+test "retired slots are given back, and the heap grows past them without wearing out others" {
+  var heap = Heap()
+  (low, first) = (heap.create(), heap.create())
+  heap.free(first)
+  for _ in 1..2 * Int(last_generation) { heap.free(heap.create()) }
+  heap.free(low)
+  expect heap.usage().slots == 3
+
+  for uses in 1..=2 {
+    heap.compact()
+    expect heap.usage().slots == 0
+    (a, b) = (heap.create(), heap.create())
+    expect (a.index, a.generation) == (0, u16(uses))
+      and (b.index, b.generation) == (3, u16(uses - 1))
+    expect heap.usage().slots == 4 and not heap.is_live(first)
+    expect heap.collect([]).freed == 2
+  }
+}
+
+test "an index that's given back on its last use is retired after that use" {
+  var heap = Heap()
+  for _ in 1..last_generation { heap.free(heap.create()) }
+  heap.compact()
+  last = heap.create()
+  expect last.index == 0
+  heap.free(last)
+  if each(false, true) { heap.compact() }
+  expect heap.create().index == 1
+}
+
 // Builds an object with the same value in each field. Returns the room that it had after its first
 // property, and frees it, so that only the heap's memory of it is left.
 fn Heap.first_room(edit self, field_count: Int, value: Value = :int(1)) -> Int {

@@ -207,6 +207,8 @@ fn World.delete(edit self, at: Int, name: Name) {
 
 fn World.compact(edit self) {
   @heap.compact()
+  @slot_count = @objects.map(plain => Int(plain.object.index) + 1).max() else 0
+  @vacant.retain(index => index < @slot_count)
   @fields.clear()
   @dropped_shapes.extend(@shapes.values())
   @shapes.clear()
@@ -421,14 +423,31 @@ test "it still does when tangled heaps are collected" (limit: DeletionLimit, see
   check_run(limit, 5, steps)
 }
 
-// The second compaction finds the same properties, and none of the history.
+// The second compaction finds the same properties, and none of the history. The last slot is put to
+// use first, since the next test covers what it takes to give slots back.
 test "the memory that compacting takes depends only on what the objects hold now" (
   limit: DeletionLimit,
   steps: List<Step>,
 ) {
   var world = world_after(limit, 40, steps)
+  while world.vacant.any(index => index == world.slot_count - 1) { world.create() }
   first = sim.bytes_allocated(() => world.heap.compact())
   expect first == sim.bytes_allocated(() => world.heap.compact())
+}
+
+// In a test, a slot takes 20 bytes and not 16, since it keeps a place for what only proofs read.
+test "giving back slots takes only a copy of those that stay, and 2 bytes for each index" (
+  limit: DeletionLimit,
+  steps: List<Step>,
+) {
+  var world = world_after(limit, 40, steps)
+  index_count = Set.of(
+    world.freed.map(object => object.index) + world.objects.map(plain => plain.object.index)
+  ).size
+  first = sim.bytes_allocated(() => world.heap.compact())
+  extra = first - sim.bytes_allocated(() => world.heap.compact())
+  usage = world.heap.usage()
+  expect 0 <= extra <= 20 * usage.slots + 4 * (usage.slots - usage.objects) + 2 * index_count
 }
 
 fn random_step(edit rng: random.Rng) -> Step {
