@@ -131,6 +131,35 @@ fn collect_weak(count: Int, is_dictionary: Bool) {
   check((heap.shape_of(cache) is none) == is_dictionary, "collecting makes no dictionary")
 }
 
+fn compact_after_burst(count: Int) {
+  var heap = Heap()
+  x = heap.name("x")
+  objects = List.filled_by(count, _ => heap.create())
+  for object in objects { heap.set(object, x, :int(1)) }
+
+  roots = objects[..10].map(Value.object)
+  check(heap.collect(roots).freed == count - 10, "all but the first ten are freed")
+  check(heap.usage().slots == count, "collecting gives back no slot")
+  heap.compact()
+  check(heap.usage().slots == 10, "compacting gives back the rest")
+
+  start = Clock.monotonic()
+  for _ in 0..100_000 { check(heap.collect(roots).freed == 0, "the ten stay") }
+  check(Clock.monotonic() - start < 10s, "100,000 later collections take under 10 seconds")
+
+  restart = Clock.monotonic()
+  for _ in 0..50_000 {
+    heap.free(heap.create())
+    heap.compact()
+  }
+
+  check(Clock.monotonic() - restart < 10s, "50,000 later compactions take under 10 seconds")
+  for index in 10..count {
+    check(heap.create().index == index, "the heap grows from its new end")
+    check(not heap.is_live(objects[index]), "a freed object's handle stays dead")
+  }
+}
+
 fn main() {
   many_objects(1_000_000)
   wide_objects(200_000)
@@ -138,4 +167,5 @@ fn main() {
   collect_outdated(50_000)
   collect_chain(2_000_000)
   for is_dictionary in [false, true] { collect_weak(100_000, is_dictionary) }
+  compact_after_burst(2_000_000)
 }
