@@ -91,6 +91,8 @@ pub type Heap {
   }
   // No call forgets a name or renumbers one. `name` only adds them, and `dictionary` lends a place.
   claim every method except [name, dictionary] { identical(@names, old @names) }
+  // Only compacting gives back slots.
+  claim every pub method except [compact] { @slots.size >= old @slots.size }
 
 pub fn Heap.new(deletion_limit: u8 = default_deletion_limit) -> Heap {
   claim result.deletion_limit == deletion_limit
@@ -367,6 +369,10 @@ pub fn Heap.compact(edit self) {
   claim every object: Object { @has_expired(object) == (old self).has_expired(object) }
   claim every object: Object { @contents(object) is none or @is_up_to_date(object) }
   claim @deletion_limit == old @deletion_limit
+  claim @has_no_spare_slots()
+
+  // The vacant slots that stay are reused in the same order.
+  claim @vacant_slots == indexes_below(old @vacant_slots, @slots.size)
 
   @trim_slots()
 
@@ -432,6 +438,12 @@ pub fn Heap.compact(edit self) {
 
 // Gives back the slots above the highest live object, and keeps only their generations.
 fn Heap.trim_slots(edit self) {
+  claim every object: Object { identical(@contents(object), (old self).contents(object)) }
+  claim every object: Object { @has_expired(object) == (old self).has_expired(object) }
+  claim @deletion_limit == old @deletion_limit
+  claim @slots.size == 0 or @slots[@slots.size - 1].shape != vacant
+  claim @vacant_slots == indexes_below(old @vacant_slots, @slots.size)
+
   kept = if @slots.find_last_where(slot => slot.shape != vacant) is some(last) {
     last + 1
   } else {
@@ -880,9 +892,19 @@ pub spec fn Heap.listing_of(self, object: Object) -> [Property] {
 // Whether a text has been given this Name.
 pub spec fn Heap.has_name(self, text: Str, name: Name) -> Bool { @names.get(text) == name }
 
-// Whether a handle's slot has moved on to a later generation.
+// Whether a handle's index has moved on to a later generation, even if its slot was given back.
 pub spec fn Heap.has_expired(self, object: Object) -> Bool {
-  object.index < @slots.size and object.generation < @slots[object.index].generation
+  end = @slots.size + @trimmed_generations.size
+  if object.index < @slots.size {
+    object.generation < @slots[object.index].generation
+  } else {
+    object.index < end and object.generation < @trimmed_generations[end - 1 - object.index]
+  }
+}
+
+// Whether there's no slot above the highest live object, and so none at all if no object is live.
+pub spec fn Heap.has_no_spare_slots(self) -> Bool {
+  @slots.size == 0 or (@object_at(@slots.size - 1) is some(last) and @contents(last) is not none)
 }
 
 // Whether every other object has the contents that it had, and every freed one is still freed.
