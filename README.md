@@ -41,8 +41,8 @@ demo/main.stet is a longer tour. Build and run it with `stet build demo/main.ste
 | `properties(object)`, `property_count(object)` | List the properties in the order they were added, or count them. |
 | `make_dictionary(object)` | Switches an object to a private dictionary at once. |
 | `shape_of(object)`, `layout(object)` | Return its shape, or its fields' offsets and representations. Both are none for a dictionary. |
-| `is_outdated(object)`, `room(object)`, `usage()` | Show what the heap is doing. |
-| `compact()` | Gives back spare room and unused shapes, and narrows fields to what they hold now. |
+| `is_outdated(object)`, `room(object)`, `usage()` | Show what the heap is doing. `usage().slots` counts the slots, in use or not. |
+| `compact()` | Gives back spare room, unused shapes and the slots above the highest live object, and narrows fields to what they hold now. |
 
 ## Collecting
 The heap collects when you call `collect`, and only then.
@@ -72,6 +72,13 @@ fn main() {
 - **Foreign ids.** `held_by` is called once for each reachable id, and for no other. Without it, they hold nothing. `foreign_ids` lists them in ascending order, so that you can drop the rest of your own. `held_by` can't use the heap. If it fails, `collect` passes that on and changes nothing.
 - **Weak objects.** Their properties keep no object alive, but their foreign ids stay reachable, with all that those hold. A collection removes each property that holds a freed object, whenever that was freed. The object changes shape as after a deletion, which may outdate others, but nothing counts toward the limit. Objects that aren't weak go on holding freed handles.
 
+## Giving back slots
+Each object has a *slot*, at its index. Freeing and collecting leave the slot vacant for a later object, so only `compact` lowers `usage().slots`. It gives back the slots above the highest index that a live object has, or all of them if none is live. The vacant slots below that stay, and are reused before the heap grows again.
+
+Objects never change their index, so **one live object with a high index keeps every slot below it.** The time to compact is straight after a collection, before a new object takes a high slot.
+
+A vacant slot takes 20 bytes. Once it's given back, the heap keeps 2 of them, and up to 2 more in reserve, so that a freed object's handle never reaches a later one. A program that made two million objects and kept ten holds 8 MB after compacting, where keeping the slots would take 45. After more bursts it can hold some 20 MB more, which Stet's allocator keeps for reuse. The tables of dictionaries, pins and weak objects keep the room that they grew to.
+
 ## Values and their sizes
 | Value | 1 byte | 2 bytes | 4 bytes | 8 bytes |
 |-|-|-|-|-|
@@ -95,14 +102,15 @@ Migrating one of those takes 80 ns, and deleting a property 220 ns. Both take ti
 
 Each new list of names adds a shape, of some 200 bytes, which stays until `compact`. One that branches off from an earlier list takes about 35 more for each name before the branch. A deletion can add a shape for each property after the deleted one. Call `make_dictionary` on an object that a script uses as a hash table, and it has none of these costs.
 
-A collection takes time in step with the heap's size. Keeping one of the objects above takes a little longer than migrating it, and a chain of two million takes about 0.1 s. It migrates no object, and changes no survivor's shape or room, except for a weak one that loses properties. Names stay, and unused shapes wait for `compact`. That includes those that a weak object leaves behind at each loss, so a large cache is best made a dictionary. Only an object that's pinned or weak takes memory for that, as an entry in a table.
+A collection or a compaction takes time in step with the heap's size, which counts its vacant slots but not those that were given back. For a collection, keeping one of the objects above takes a little longer than migrating it, and a chain of two million takes about 0.1 s. A collection migrates no object, and changes no survivor's shape or room, except for a weak one that loses properties. Names stay, and unused shapes wait for `compact`. That includes those that a weak object leaves behind at each loss, so a large cache is best made a dictionary. Only an object that's pinned or weak takes memory for that, as an entry in a table.
 
 ## What's proved
 The claims on `Heap`'s methods compare each object with a plain list of properties. They hold after any calls, for objects of any size, with a shape or a dictionary, and whether or not a lookup is cached. proved.stet has the main ones as a user would meet them.
 
 - `get` returns the value that was last stored, bit for bit, and `properties` lists them in the order that they were added, apart from what a collection takes from a weak object. `set` and `delete` change just the property that they name.
 - Widening, migrating, compacting and switching to a dictionary never change a value or the order.
-- Changing one object never changes another's properties. A freed object's handle is never live again.
+- Changing one object never changes another's properties. A freed object's handle is never live again, even if its slot is given back and the heap grows over it.
+- After `compact`, the heap has no slot above its highest live object, and each live object has the handle, values, order, pins and weakness that it had. The vacant slots that stay keep their order, and no other call gives back a slot. Which index a new object takes is only tested.
 - A collection frees every object that can't be reached, and none that can. It reports just the reachable foreign ids, ascending and each once, and `freed` is how far `usage().objects` has fallen. This is proved for any `held_by` that looks its answers up in a table.
 - A collection changes no survivor's values, order or count of deletions, except that a weak object loses just the properties that hold freed objects. A survivor that loses none isn't migrated, and keeps its shape and room. If `held_by` fails, nothing changes.
 - Pins count, and a pinned object stays live until it's unpinned. Only `pin`, `unpin` and `make_weak` change a live object's pins or weakness, and they migrate nothing and change no shape.
@@ -122,7 +130,8 @@ tests/model.tests runs generated steps beside plain lists, on objects of up to 4
 - an object is outdated exactly when one of its fields has widened since it was last touched;
 - a list of names keeps its Shape until `compact`, and gets a new one then;
 - `usage` adds up, and `compact` drops the vacant room and the unused shapes;
-- the memory that `compact` takes depends only on what the objects hold now;
+- a new object takes the vacant slot that was freed last, or else the one after the heap's end;
+- the memory that `compact` takes depends only on what the objects hold now, except that giving back slots takes a copy of those that stay, and up to 2 bytes for each index ever used;
 - `held_by` is called once for each reachable id and for no other, and a collection is just as right when it has effects.
 
-tests/room.tests tries the learned room on generated histories. The default deletion limit, the sizes in the table above and the reuse of freed memory have example tests. test/large.stet runs a million objects and objects with 200,000 properties, and times collecting a chain of two million and a weak object with 100,000 properties. No test reaches the heap's capacity.
+tests/room.tests tries the learned room on generated histories. The default deletion limit, the sizes in the table above, retired indexes, and the reuse and return of freed memory have example tests. test/large.stet runs a million objects and objects with 200,000 properties, and times collecting a chain of two million and a weak object with 100,000 properties. It also times collecting and compacting after a burst of two million. The memory that a program holds after one was measured by hand. No test reaches the heap's capacity.
