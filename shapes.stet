@@ -129,16 +129,24 @@ pub fn Heap.create(edit self) -> Object {
     return values.object_at(index, @slots[index].generation)
   }
 
-  loop {
-    index = u32.of(@slots.size) else out_of_memory()
-    generation = @trimmed_generations.pop() else 0
-    if generation < last_generation {
-      @slots.push(Slot { generation })
-      return values.object_at(index, generation)
-    }
+  // With regrow's loop written here, growing over indexes that are new takes twice as long.
+  if not @trimmed_generations.is_empty() and @regrow() is some(object) { return object }
 
-    @slots.push(Slot { shape: vacant, generation })  // This index is still retired.
+  index = u32.of(@slots.size) else out_of_memory()
+  @slots.push(Slot {})
+  values.object_at(index, 0)
+}
+
+// Grows over the slots that were given back, until one that isn't retired can hold a new object.
+fn Heap.regrow(edit self) -> Object? {
+  while @trimmed_generations.pop() is some(generation) {
+    index = u32(@slots.size)
+    is_retired = generation == last_generation
+    @slots.push(Slot { shape: if is_retired { vacant } else { root }, generation })
+    if not is_retired { return values.object_at(index, generation) }
   }
+
+  none
 }
 
 // Gives an object's memory back for later objects. Those that it refers to aren't freed. From now
