@@ -105,24 +105,39 @@ Each new list of names adds a shape, of some 200 bytes, which stays until `compa
 A collection or a compaction takes time in step with the heap's size, which counts its vacant slots but not those that were given back. For a collection, keeping one of the objects above takes a little longer than migrating it, and a chain of two million takes about 0.1 s. A collection migrates no object, and changes no survivor's shape or room, except for a weak one that loses properties. Names stay, and unused shapes wait for `compact`. That includes those that a weak object leaves behind at each loss, so a large cache is best made a dictionary. Only an object that's pinned or weak takes memory for that, as an entry in a table.
 
 ## What's proved
-The claims on `Heap`'s methods compare each object with a plain list of properties. They hold after any calls, for objects of any size, with a shape or a dictionary, and whether or not a lookup is cached. proved.stet has the main ones as a user would meet them.
+These rules hold after any calls, for objects of any size, with a shape or a dictionary. proved.stet states the main ones in terms of the calls that you'd make.
 
-- `get` returns the value that was last stored, bit for bit, and `properties` lists them in the order that they were added, apart from what a collection takes from a weak object. `set` and `delete` change just the property that they name.
+**Values**
+- `get` returns exactly the value that was last stored, and `properties` lists the properties in the order that they were added. A float keeps its bits, except that all NaNs are one value.
+- `set` and `delete` change just the property that they name, and no other object's. The only other way for a live object to lose a property is for it to be weak, as below.
 - Widening, migrating, compacting and switching to a dictionary never change a value or the order.
-- Changing one object never changes another's properties. A freed object's handle is never live again, even if its slot is given back and the heap grows over it.
-- After `compact`, the heap has no slot above its highest live object, and each live object has the handle, values, order, pins and weakness that it had. The vacant slots that stay keep their order, and no other call gives back a slot. Which index a new object takes is only tested.
-- A collection frees every object that can't be reached, and none that can. It reports just the reachable foreign ids, ascending and each once, and `freed` is how far `usage().objects` has fallen. This is proved for any `held_by` that looks its answers up in a table.
-- A collection changes no survivor's values, order or count of deletions, except that a weak object loses just the properties that hold freed objects. A survivor that loses none isn't migrated, and keeps its shape and room. If `held_by` fails, nothing changes.
-- Pins count, and a pinned object stays live until it's unpinned. Only `pin`, `unpin` and `make_weak` change a live object's pins or weakness, and they migrate nothing and change no shape.
-- Two objects that aren't dictionaries share a shape just if they have the same names in the same order.
+- A text always gets the same Name, and that Name gives the text back.
+
+**Shapes and layouts**
+- Two objects that aren't dictionaries share a shape if they have the same names in the same order, and not otherwise.
 - An object becomes a dictionary on the deletion that passes its heap's limit, or by `make_dictionary`, and in no other way.
 - An object isn't outdated after `get`, `set`, `delete`, `properties`, `layout` or `compact`.
-- An object's fields never overlap and fit in its room, and no two objects' blocks overlap.
-- A text always gets the same Name, and that Name gives the text back, whatever calls come between.
-- `narrowest` returns the narrowest representation that holds a value, and `widened` the narrowest that holds a new value and all that it could hold before. That a heap's fields are no wider than those is only tested.
-- A block fits the size that was asked for, and is larger by less than 4 bytes or a quarter, whichever is more. What size an object asks for is only tested.
+- An object's fields fit in its room and never overlap, and no two objects' rooms overlap.
+- A field is no wider than its values need. Only part of this is proved: the functions that choose a width choose the narrowest. That the heap keeps to their choice is only tested.
+- An object's room is rounded up by less than 4 bytes or a quarter, whichever is more. How much it asks for, and so all that's said above about learning room, is only tested.
 
-The proofs are about calls that return. They don't show that a call ends or that it doesn't panic: indexes, conversions, the heap's capacity and the use of a freed object are checked at run time.
+**Freeing and collecting**
+- A freed object's handle is never live again, even if its slot is given back and the heap grows over it.
+- A collection frees every object that can't be reached, and none that can. It reports just the reachable foreign ids, ascending and each once.
+- A weak object that survives loses just the properties that hold freed objects. Every other survivor, and a weak one with nothing to lose, keeps its values, order, shape and room, and isn't migrated.
+- A collection brings no object nearer to becoming a dictionary. If `held_by` fails, it changes nothing at all.
+- Pins count, and a pinned object stays live until its last pin is removed. Only `pin`, `unpin` and `make_weak` change a live object's pins or weakness, and they migrate nothing and change no shape.
+
+**Compacting**
+- After `compact`, the heap has no slot above its highest live object. No other call gives back a slot.
+- Each live object keeps its handle, values, order, pins and weakness.
+- The vacant slots that stay keep their order. Which index a new object takes is only tested.
+
+**What the proofs leave out**
+- They're about calls that return, and don't show that a call ends or that it doesn't panic. Using a freed object and running out of room are checked at run time.
+- They say nothing of a call's time, or of how much memory goes back to the system. The counts in `usage()` and a collection's `freed` are only tested.
+- The rules for collecting are proved for a `held_by` that looks its answers up in a table. One that has effects is only tested.
+- Nothing ties an Object or a Name to its heap. One from another heap can reach the wrong object or property, with no panic.
 
 ## What's only tested
 tests/model.tests runs generated steps beside plain lists, on objects of up to 40 properties. So it tests that valid calls return, and also that:
