@@ -36,3 +36,37 @@ README.md or NOTES.md names each of these. I tried them, and they could hurt a u
 - **A weak cache with a shape grows at every collection, until it's compacted.** One of 10,000 entries that lost its oldest at each of 500 collections left 4.9 million shapes, in 581 MB. README.md's example makes such a cache, and its advice to use a dictionary comes much later. Deleting the first nine of an object's 200,000 properties likewise left 1.8 million shapes in all.
 - **Widening each field of one wide object is quadratic.** Setting 100,000 properties from nil to 1 took 77 s.
 - **An Object and a Name from another heap are accepted,** if their numbers match. `get` silently returned another object's property of another name.
+
+## 2027-01-07, second review, at b285304
+The code is as it was for the review above, so its bugs are still open. I looked where it didn't.
+
+**What I tried,** from separate programs that added the package:
+- Other builds: the package's tests as JavaScript and as Wasm, test/large.stet with `--dev`, and `stet release` of the package and of a program that uses it.
+- 4 million random sets and deletions beside a model, with both zeros, infinities, NaNs, subnormals and the extreme integers. On the way I copied the heap and changed the copy, and had `held_by` fail part of the way through. A shorter run also passed as JavaScript and as Wasm.
+- Empty, NUL, combining and 50 MB names; Shapes, Objects and Names as keys; and forging a handle or using the heap in `held_by`, neither of which compiles.
+- Dictionaries as queues, names and pins at five spacings, and 4 billion objects made and freed one at a time.
+- Many objects of middling width, built by rows and by columns, with missing, deleted and widened properties.
+
+I saw no wrong value, order or collection, and no panic in the package.
+
+### Bugs, worst first
+**1. Giving many objects one new property at a time takes minutes if a few of the values are nil.**
+- Input: 20,000 new objects, as the rows of a table. For each of 2,000 names in order, set it on every row in order. Each value is `:int(1)`, except that the last row's is `:nil`.
+- Right answer: a second or two, since every call just adds a property. With the nil in the first row it takes 0.8 s, and ends with the same `usage()`. Filling the table row by row, with a nil at a random place in each column, takes 1.8 s. README.md says that a migration's time depends on the object's properties, but its warning is about widening fields that an object already has, in objects of 10,000 or more.
+- What it did: took 161 s, and 78 s with each column's nil in a random row. With 10,000 rows and 1,000 names, those took 20 s and 10 s, against 0.2 s.
+- It's akin to the first review's bug 1, but needs no very wide object, so check a fix against both.
+
+**2. The first review's bug 3 isn't limited to the first property.** This one is minor.
+- Input: build 1,000 objects, one after another. Each sets p0, `tmp` and p1 to p20, deletes `tmp`, and sets p21 to p39. Every value is `:int(1)`.
+- Right answer: from the third on, `room` is 40 from the first `set`, by rule 7.
+- What it did: the last still got 24 bytes and later moved to 40. It also moved when `tmp` was deleted after p1, p2, p5 or p10.
+
+### Known gaps, for the owner to decide
+README.md or NOTES.md names the rule behind each of these, and the first review lists none of them. I tried them, and they could hurt a user.
+- **Compacting can multiply the memory in use.** Of a million objects with 100 small integers, I set just one's fields to 0.1. `compact` widened them all, and the process grew from 130 MB to 1,055. README.md says that no object is outdated afterward, but presents the call only as giving memory back.
+- **Two large temporary objects give their room to a small one that's kept.** Repeat 100,000 times: build and free two objects with p0 to p999 = 0.1, and keep one with just p0. The kept ones took 819 MB, and 0.8 MB after compacting. With one temporary in each round they take 0.8 MB.
+- **Records with optional properties take more memory than dictionaries, and compacting doesn't help.** 100,000 objects that each had a random nine tenths of 100 names made 5.7 million shapes, in 855 MB. As dictionaries they took 636 MB. `field_bytes` showed 9.6 MB.
+- **Looking up a missing key costs memory for good,** since `name` is the only way to get a Name. After 10 million different keys were looked up in one empty dictionary, the process held 698 MB, even after collecting and compacting. README.md recommends dictionaries for hash tables.
+- **An emptied dictionary keeps its room through `compact`.** A hundred that had each held 100,000 properties, and now held none, kept 440 MB. `usage()` shows none of it.
+- **Vacant room only serves objects of the same size class, until `compact`.** A hundred batches of 20 MB, each of one random width and collected before the next, left 426 MB vacant. Building 100,000 objects of 100 floats by columns took 553 MB, and by rows 92.
+- **Retired slots slow every collection, and compacting doesn't help for long.** After 4 billion objects were made and freed one at a time, which took 24 s, compacting left 1 slot. Creating again brought back 61,038, and collecting a heap of two objects took 145 µs. That grows with every object that a program ever makes.
