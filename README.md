@@ -98,7 +98,9 @@ These are for a million objects with eight small integers each. Build bench/main
 | This package | 13 ns | 4.7 ns | 3.3 ns | 24 bytes |
 | A `Map<Name, Value>` for each | 12 ns | 4.4 ns | 4.3 ns | about 250 bytes |
 
-Migrating one of those takes 80 ns, and deleting a property 220 ns. Both take time in proportion to the object's properties, as does widening a field that the object already has. So widening each of 10,000 fields of one object in turn takes over a second, and each of 40,000 takes about 25.
+Migrating one of those takes 80 ns, and deleting a property 220 ns. A deletion takes time in proportion to the object's properties. A migration takes it only for the first widened field and those after it, so objects can be filled in turns or by columns, whatever their values are.
+
+**Widening a field that has many after it is slow.** Widening each of 10,000 fields of one object in turn takes about a second, and each of 40,000 takes about 20. Another object can cause that too, since it widens the field for all that share it. Reading each of 100,000 properties of one object, and storing a wider number under the same name in another, takes minutes. Read them all first with `properties`, or make either object a dictionary.
 
 Each new list of names adds a shape, of some 200 bytes, which stays until `compact`. One that branches off from an earlier list takes about 35 more for each name before the branch. A deletion can add a shape for each property after the deleted one. Call `make_dictionary` on an object that a script uses as a hash table, and it has none of these costs.
 
@@ -149,4 +151,4 @@ tests/model.tests runs generated steps beside plain lists, on objects of up to 4
 - the memory that `compact` takes depends only on what the objects hold now, except that giving back slots takes a copy of those that stay, and up to 2 bytes for each index ever used;
 - `held_by` is called once for each reachable id and for no other, and a collection is just as right when it has effects.
 
-tests/room.tests tries the learned room on generated histories. The default deletion limit, the sizes in the table above, retired indexes, and the reuse and return of freed memory have example tests. test/large.stet runs a million objects and objects with 200,000 properties, and times collecting a chain of two million and a weak object with 100,000 properties. It also times collecting and compacting after a burst of two million. The memory that a program holds after one was measured by hand. No test reaches the heap's capacity.
+tests/room.tests tries the learned room on generated histories, and tests/time.tests counts steps to show that an object doesn't pay for the fields before its first widened one. The default deletion limit, the sizes in the table above, retired indexes, and the reuse and return of freed memory have example tests. test/large.stet runs a million objects and objects with 200,000 properties, and times collecting a chain of two million and a weak object with 100,000 properties. It also times collecting and compacting after a burst of two million, and test/turns.sh times filling objects in turns. The memory that a program holds after one was measured by hand. No test reaches the heap's capacity.

@@ -453,20 +453,23 @@ pub fn Tree.representation_at(self, shape: ShapeId, version: Version) -> Represe
   representation
 }
 
-// Returns the bytes that an object uses if its layout has this version.
+// Returns the bytes that an object of this settled shape uses if its layout has this version. It
+// visits only the fields from the first widened one on, since those before it are where they were.
 pub fn Tree.size_at(self, shape: ShapeId, version: Version) -> Size {
-  proved require @is_valid()
+  proved require @is_valid() and @is_settled(shape)
   claim result == size_of(@layout_at(shape, version))
 
   var size = 0, member = shape
-  while member != root {
+  while @version(member) > version {
+    invariant @is_settled(member)
     invariant size + size_of(@layout_at(member, version)) == size_of(@layout_at(shape, version))
 
     size += @representation_at(member, version).size()
     member = @parent(member)
   }
 
-  size
+  proof settled_layout_is_latest(self, member, version)
+  @size(member) + size
 }
 
 // Records that an object has gained a property, and so moved from a shape to one of its children.
