@@ -131,6 +131,24 @@ fn collect_weak(count: Int, is_dictionary: Bool) {
   check((heap.shape_of(cache) is none) == is_dictionary, "collecting makes no dictionary")
 }
 
+fn refill_weak(rounds: Int, count: Int) {
+  var heap = Heap()
+  (cache, kind) = (heap.create(), heap.name("kind"))
+  names = List.filled_by(count, k => heap.name("p{k}"))
+  heap.make_weak(cache)
+  heap.set(cache, kind, :int(0))
+
+  var roots: List<Value> = [:object(cache)]
+  for _ in 0..rounds {
+    for name in names { heap.set(cache, name, :object(heap.create())) }
+    check(heap.collect(roots).freed == count, "a collection empties the weak object")
+    small = heap.create()
+    heap.set(small, kind, :int(1))
+    check(heap.room(small) == 4, "a refilled object gives a small one none of its room")
+    roots.push(:object(small))
+  }
+}
+
 fn compact_after_burst(count: Int) {
   var heap = Heap()
   x = heap.name("x")
@@ -167,5 +185,6 @@ fn main() {
   collect_outdated(50_000)
   collect_chain(2_000_000)
   for is_dictionary in [false, true] { collect_weak(100_000, is_dictionary) }
+  refill_weak(1000, 10_000)
   compact_after_burst(2_000_000)
 }

@@ -137,3 +137,14 @@ test "whenever an object needs room, it's for the smaller of the last two that s
     built.push(names)
   }
 }
+
+test "a huge object that's emptied by deleting and then refilled gives the next one no room" {
+  var heap = Heap(deletion_limit: 255)
+  names = List.filled_by(100, i => heap.name("p{i}"))
+  (huge, small) = (heap.create(), heap.create())
+  for name in names { heap.set(huge, name, :float(0.1)) }
+  for name in names { heap.delete(huge, name) }
+  for name in names { heap.set(huge, name, :float(0.1)) }
+  heap.set(small, names[0], :float(0.1))
+  expect heap.room(small) == 8
+}
