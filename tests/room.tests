@@ -2,7 +2,7 @@
 // once, and one huge object doesn't make later ones huge. It sees only what a user would.
 
 import random
-import shapes { Heap, Name, Object, Value }
+import shapes { Heap, Name, Object, Value, default_deletion_limit }
 
 const name_count = 200
 
@@ -11,8 +11,8 @@ type Builder { object: Object, next: Int }
 
 type World { heap: Heap, names: List<Name>, builders: List<Builder> = [], rng: random.Rng }
 
-fn World.new(seed: u64) -> World {
-  var heap = Heap()
+fn World.new(seed: u64, deletion_limit: u8 = default_deletion_limit) -> World {
+  var heap = Heap(deletion_limit)
   names = List.filled_by(name_count, i => heap.name("p{i}"))
   World { heap, names, rng: random.new(seed) }
 }
@@ -96,6 +96,51 @@ test "one huge object gives no other its room, however they take turns" (seed: u
       largest_other = max(largest_other, world.heap.property_count(object))
       expect world.heap.room(object) < largest_other + max(4, largest_other / 4)
     }
+  }
+}
+
+// Has an object lose some of its properties, in one of the ways that it can.
+fn World.lose_some(edit self, object: Object) {
+  names = @heap.properties(object).map(property => property.name)
+  lost = match @rng.below(4) {
+    0 => names.first_items(1)
+    1 => names.last_items(1)
+    else => names[min(@rng.below(4), names.size)..]
+  }
+
+  if @rng.below(2) == 0 {
+    for name in lost.reversed() { @heap.delete(object, name) }
+  } else {
+    @heap.make_weak(object)
+    for name in lost { @heap.set(object, name, :object(@heap.create())) }
+    @heap.collect(@builders.map(builder => Value.object(builder.object)))
+  }
+}
+
+// The small objects have up to 4 fields, and no field takes more than 9 bytes.
+test "one huge object gives no other its room, whatever it loses and regains" (seed: u64) {
+  var world = World(seed, deletion_limit: 255)
+  world.start()
+  huge = world.builders[0].object
+  for _ in 0..40 {
+    match world.rng.below(16) {
+      0..=3 => for name in world.names[world.rng.below(2)..60] {
+        world.heap.set(huge, name, :int(1))
+      }
+      4..=6 => world.lose_some(huge)
+      7 => world.lose_some(world.builders[world.rng.below(world.builders.size)].object)
+      8 if world.rng.below(4) == 0 => world.heap.compact()
+      8 => if world.heap.is_pinned(huge) { world.heap.unpin(huge) } else { world.heap.pin(huge) }
+      else => {
+        if world.builders.size == 1 or world.rng.below(2) == 0 { world.start() }
+        at = 1 + world.rng.below(world.builders.size - 1)
+        for _ in 0..1 + world.rng.below(3) {
+          if world.builders[at].next < 4 { world.add(at, :int(1)) }
+        }
+      }
+    }
+
+    expect world.builders[1..].all(small => world.heap.room(small.object) <= 40)
   }
 }
 
