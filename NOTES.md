@@ -10,7 +10,7 @@ None.
 4. Objects that I give the same properties and kinds of value in the same order share a shape, whatever happened in between, until one becomes a dictionary.
 5. A field is no wider than the values that it has been given require, and an outdated object is up to date once I touch it.
 6. An object becomes a private dictionary on the deletion that passes the limit, and not before.
-7. Objects that I keep building alike, one after another, get their room at once, and one huge object doesn't make later ones huge.
+7. Objects that I keep building alike, one after another, get their room at once, if they lose no property on the way. One huge object gives no other its room, whatever it loses and regains.
 8. A collection frees every object that I can't reach, and none that I can. I can reach the roots, the pinned objects, and what a reachable object or foreign id holds. A weak object leads only to its foreign ids, and a freed object's handle leads nowhere.
 9. A collection never changes a survivor's values or their order, except that a weak object loses just the properties that hold freed objects.
 10. A collection never turns an object into a dictionary, or brings it nearer to becoming one.
@@ -21,6 +21,7 @@ None.
 - A shape depends on the names and their order alone. A new kind of value widens the field for every object that has it.
 - The deletion limit is 8 unless the heap is made with another, from 0 to 255. It counts an object's deletions over its whole life.
 - Room is learned by the properties that objects start with, and is promised only for those built one after another. Only objects that reach a shape count there, so after two of 1,000 fields and any number of 1 field, the next one of 8 still gets room for 1,000.
+- Once an object has lost a property, by a deletion or a collection, it grows in steps for the rest of its life, even after compacting, and nothing more is learned from it. What it grew to before that still counts, as one object.
 - Size alone never makes an object a dictionary.
 - `get`, `set`, `delete`, `properties` and `layout` touch an object, even for a missing property. `shape_of`, `property_count`, `room`, `is_outdated` and the calls for pins and weakness don't.
 - Widening doesn't change which Shape an object has. After `compact`, no Shape equals one from before it.

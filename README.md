@@ -90,6 +90,8 @@ A vacant slot takes 20 bytes. Once it's given back, the heap keeps 2 of them, an
 
 A field that has held two kinds of value takes one more byte, so an integer never turns into a float. Each object also has a slot of 16 bytes. When an object needs more room to enter a shape, it gets the smaller of what the last two objects to enter that shape have grown to. So from the third on, objects that are built alike, one after another, are allocated once, and one huge object gives no other its room. Objects that are built in turns, or one inside another, look as if they've stopped short, so they grow a step at a time.
 
+**Learning stops for an object once it loses a property,** by a deletion or a collection. From then on it grows a step at a time, and what it grows to isn't counted. So an object that's emptied and refilled counts only once, and objects that each delete a temporary property on the way may never get their room at once.
+
 ## Speed and memory
 These are for a million objects with eight small integers each. Build bench/main.stet as you would the demo to time them yourself.
 
@@ -151,4 +153,4 @@ tests/model.tests runs generated steps beside plain lists, on objects of up to 4
 - the memory that `compact` takes depends only on what the objects hold now, except that giving back slots takes a copy of those that stay, and up to 2 bytes for each index ever used;
 - `held_by` is called once for each reachable id and for no other, and a collection is just as right when it has effects.
 
-tests/room.tests tries the learned room on generated histories, and tests/time.tests counts steps to show that an object doesn't pay for the fields before its first widened one. The default deletion limit, the sizes in the table above, retired indexes, and the reuse and return of freed memory have example tests. test/large.stet runs a million objects and objects with 200,000 properties, and times collecting a chain of two million and a weak object with 100,000 properties. It also times collecting and compacting after a burst of two million, and test/turns.sh times filling objects in turns. The memory that a program holds after one was measured by hand. No test reaches the heap's capacity.
+tests/room.tests tries the learned room on generated histories, with objects that lose and regain properties, and tests/time.tests counts steps to show that an object doesn't pay for the fields before its first widened one. The default deletion limit, the sizes in the table above, retired indexes, and the reuse and return of freed memory have example tests. test/large.stet runs a million objects and objects with 200,000 properties, and times collecting a chain of two million and a weak object with 100,000 properties. It also times collecting and compacting after a burst of two million, and test/turns.sh times filling objects in turns. The memory that a program holds after one was measured by hand. No test reaches the heap's capacity.

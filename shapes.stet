@@ -78,6 +78,9 @@ pub type Heap {
   dictionaries: List<PrivateDictionary> = [],
   // By an object's index. One that has the default has no entry, and so takes no memory here.
   retentions: Map<u32, Retention> = Map(),
+  // The indexes of the weak objects that a collection has removed fields from. A slot has no bit to
+  // spare for this, and looking in `retentions` would slow every addition to a pinned object.
+  swept: Set<u32> = Set(),
   object_count: Size = 0,
   compactions: Size = 0,
 }
@@ -160,6 +163,7 @@ pub fn Heap.free(edit self, object: Object) {
   if slot.has_retention() {
     if @is_pinned(object) { panic("a pinned object can't be freed") }
     @set_retention(object, Retention {})
+    @swept.swap_remove(object.index)
   }
 
   if slot.shape == in_dictionary {
@@ -621,6 +625,7 @@ fn Heap.remove_freed_values(edit self, object: Object) {
     @dictionary(slot) = Dictionary.of(kept)
   } else {
     @rebuild(object, kept)
+    @swept.add(object.index)
   }
 }
 
@@ -783,6 +788,10 @@ inline fn Heap.write(
 }
 
 // Makes room for the field that a lookup adds, and learns from that.
+//
+// An object that has lost a property takes no part in learning. It may pass through a shape again,
+// and would then count as two. Nor does it follow the others' trails, since it would never replace
+// one that's too long.
 inline fn Heap.prepare_to_add(edit self, object: Object, lookup: Lookup) {
   spec end = lookup.offset + lookup.representation.size()
   proved require @is_live(object) and @slots[object.index].has_shape()
@@ -792,13 +801,19 @@ inline fn Heap.prepare_to_add(edit self, object: Object, lookup: Lookup) {
   claim end <= @slots[object.index].block().room()
 
   slot = @slots[object.index]
+  has_lost = slot.deletions > 0 or (slot.has_retention() and @swept.has(object.index))
   if lookup.offset + lookup.representation.size() > slot.block().room() {
-    size = @tree.predict_size(lookup.next_shape)
+    size = if has_lost {
+      @tree.size(lookup.next_shape)
+    } else {
+      @tree.predict_size(lookup.next_shape)
+    }
+
     proof tree_grew(@slots, old @tree, @tree, @arena)
     @reserve(object, size)
   }
 
-  @tree.note_transition(slot.shape, lookup.next_shape)
+  if not has_lost { @tree.note_transition(slot.shape, lookup.next_shape) }
 }
 
 // Gives an object just these properties. Nothing is learned from that, since no script is building

@@ -193,3 +193,48 @@ test "a huge object that's emptied by deleting and then refilled gives the next 
   heap.set(small, names[0], :float(0.1))
   expect heap.room(small) == 8
 }
+
+// Gives an object 20 fields of one byte, and returns its room after the first.
+fn World.first_room(edit self, object: Object) -> Int {
+  @heap.set(object, @names[0], :int(1))
+  room = @heap.room(object)
+  for name in @names[1..20] { @heap.set(object, name, :int(1)) }
+  room
+}
+
+// Returns a weak object that has had one property, and lost it.
+fn World.emptied_object(edit self, is_by_collecting: Bool) -> Object {
+  (object, temporary) = (@heap.create(), @heap.name("temporary"))
+  @heap.make_weak(object)
+  @heap.set(object, temporary, :object(@heap.create()))
+  if is_by_collecting { @heap.collect([:object(object)]) } else { @heap.delete(object, temporary) }
+  object
+}
+
+test "an object that has lost a property grows in steps, and nothing more is learned from it" {
+  var world = World(0)
+  is_by_collecting = each(false, true)
+  for expected in [4, 4, 20, 20] {
+    for _ in 0..3 {
+      expect world.first_room(world.emptied_object(is_by_collecting)) <= 8
+    }
+
+    expect world.first_room(world.heap.create()) == expected
+  }
+}
+
+test "objects that lose nothing get their room at once, even weak ones in a loser's slot" {
+  var world = World(0)
+  is_by_collecting = each(false, true)
+  for expected in [4, 4, 20, 20] {
+    loser = world.emptied_object(is_by_collecting)
+    world.heap.free(loser)
+    object = world.heap.create()
+    expect object.index == loser.index
+
+    world.heap.make_weak(object)
+    world.heap.collect([:object(object)])
+    world.heap.delete(object, world.names[0])
+    expect world.first_room(object) == expected
+  }
+}
