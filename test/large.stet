@@ -178,6 +178,18 @@ fn compact_after_burst(count: Int) {
   }
 }
 
+fn create_after_burst(count: Int) {
+  var heap = Heap()
+  roots = List.filled_by(count, _ => heap.create())[..10].map(Value.object)
+  heap.collect(roots)
+  for _ in 0..100 {
+    check(heap.create().index == 10, "a new object takes the lowest slot")
+    heap.compact()
+    check(heap.usage().slots == 11, "one new object keeps none of a burst's slots")
+    heap.collect(roots)
+  }
+}
+
 fn main() {
   many_objects(1_000_000)
   wide_objects(200_000)
@@ -187,4 +199,5 @@ fn main() {
   for is_dictionary in [false, true] { collect_weak(100_000, is_dictionary) }
   refill_weak(1000, 10_000)
   compact_after_burst(2_000_000)
+  create_after_burst(2_000_000)
 }

@@ -31,6 +31,16 @@ test "the vacant slots that stay are reused in the same order, and then the heap
   expect heap.create_many(3).map(object => object.index) == [4, 5, 6] and heap.usage().slots == 7
 }
 
+test "after a collection the lowest slots go first, but behind any that's then freed by hand" {
+  var heap = Heap()
+  objects = heap.create_many(6)
+  for index in [1, 4] { heap.free(objects[index]) }
+  expect heap.collect([:object(objects[0]), :object(objects[3])]).freed == 2
+  expect heap.create().index == 1
+  heap.free(objects[3])
+  expect heap.create_many(5).map(object => object.index) == [3, 2, 4, 5, 6]
+}
+
 test "one pinned dictionary keeps every slot below it" {
   var heap = Heap()
   last = heap.create_many(1000)[999]
