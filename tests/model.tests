@@ -58,8 +58,8 @@ type World {
   objects: List<Plain> = [],
   freed: List<Object> = [],
   slot_count: Int = 0,
-  // The indexes that wait to be reused, in the order that they were freed.
-  vacant: List<u32> = [],
+  // The vacant indexes that were freed by hand since the last collection, in that order.
+  freed_by_hand: List<u32> = [],
   held_by: Map<u64, List<Value>> = Map(),
   // A field is known by the names that lead up to it and include its own.
   fields: Map<List<Name>, Need> = Map(),
@@ -125,7 +125,7 @@ fn World.run(edit self, step: Step) {
       for _ in 0..pins { @heap.unpin(object) }
       @heap.free(object)
       @freed.push(object)
-      @vacant.push(object.index)
+      @freed_by_hand.push(object.index)
     }
     :make_dictionary(pick) => {
       edit plain = @objects[Int(pick) % @objects.size]
@@ -170,10 +170,15 @@ fn World.run(edit self, step: Step) {
   @check_sharing()
 }
 
+fn World.is_in_use(self, index: Int) -> Bool { @objects.any(plain => plain.object.index == index) }
+
 // No run here is long enough to retire an index.
 fn World.create(edit self) {
+  var lowest = 0
+  while @is_in_use(lowest) { lowest += 1 }
+
   object = @heap.create()
-  expect object.index == (@vacant.pop() else u32(@slot_count))
+  expect object.index == (@freed_by_hand.pop() else u32(lowest))
   expect object.generation == @freed.count(earlier => earlier.index == object.index)
   if object.index == @slot_count { @slot_count += 1 }
   @objects.push(Plain { object })
@@ -208,7 +213,7 @@ fn World.delete(edit self, at: Int, name: Name) {
 fn World.compact(edit self) {
   @heap.compact()
   @slot_count = @objects.map(plain => Int(plain.object.index) + 1).max() else 0
-  @vacant.retain(index => index < @slot_count)
+  @freed_by_hand.retain(index => index < @slot_count)
   @fields.clear()
   @dropped_shapes.extend(@shapes.values())
   @shapes.clear()
@@ -252,7 +257,7 @@ fn World.collect(edit self, roots: [Value]) {
   garbage = @objects.map(plain => plain.object).filter(object => not reached.has(:object(object)))
   @objects.retain(plain => not garbage.has(plain.object))
   @freed.extend(garbage)
-  @vacant.extend(garbage.map(object => object.index).sorted())
+  @freed_by_hand.clear()
   rooms = @objects.map(plain => @heap.room(plain.object))
 
   var asked = List<u64>()
@@ -430,7 +435,7 @@ test "the memory that compacting takes depends only on what the objects hold now
   steps: List<Step>,
 ) {
   var world = world_after(limit, 40, steps)
-  while world.vacant.any(index => index == world.slot_count - 1) { world.create() }
+  while world.slot_count > 0 and not world.is_in_use(world.slot_count - 1) { world.create() }
   first = sim.bytes_allocated(() => world.heap.compact())
   expect first == sim.bytes_allocated(() => world.heap.compact())
 }
