@@ -16,6 +16,7 @@ None.
 10. A collection never turns an object into a dictionary, or brings it nearer to becoming one.
 11. After compacting, the heap has no slot above its highest live object.
 12. Compacting leaves every live object with the handle, values, order, pins and weakness that it had.
+13. After a collection, and until I free one by hand, each new object takes the lowest slot that can be reused.
 
 ## Other rules
 - A shape depends on the names and their order alone. A new kind of value widens the field for every object that has it.
@@ -32,6 +33,6 @@ None.
 - Pins and weakness last through migrating, deleting, compacting and switching to a dictionary, and the next object to use a freed one's index has neither. Making an object weak twice is no error.
 - A weak object is itself freed unless it's reachable, and then its foreign ids aren't reachable through it. Pinning one doesn't make it keep its objects.
 - A property may go on holding a freed object, which `is_live` detects. In a weak object, it does so until the next collection. An index is retired after 65,535 objects have used it.
-- The vacant slot that was freed last is reused first, and a collection frees in the order of the indexes. Compacting keeps that order for the slots that stay. When none is left to use, the heap grows from its end.
+- Slots that were freed by hand since the last collection are reused first, the latest first. A collection puts all the vacant slots in the order of rule 13, even if it frees nothing, unless it fails. Compacting keeps the order for the slots that stay. When none is left to use, the heap grows from its end.
 - An index whose slot was given back still counts the objects that have used it, so rule 3 holds when the heap grows over it again. A retired slot is given back like any other. It stays retired: the heap grows past it, and it counts as a slot again.
 - A heap has room for 2^32 objects, about as many names and shapes, 16 GiB of fields, and 4 GiB in one object. Going past either of the last two panics. Going past another stops the program, as running out of memory does.

@@ -75,7 +75,7 @@ fn main() {
 ## Giving back slots
 Each object has a *slot*, at its index. Freeing and collecting leave the slot vacant for a later object, so only `compact` lowers `usage().slots`. It gives back the slots above the highest index that a live object has, or all of them if none is live. The vacant slots below that stay, and are reused before the heap grows again.
 
-Objects never change their index, so **one live object with a high index keeps every slot below it.** The time to compact is straight after a collection, before a new object takes a high slot.
+Objects never change their index, so **one live object with a high index keeps every slot below it.** After a collection, vacant slots are reused lowest index first, whenever they were freed, so new objects keep clear of a burst's high slots. A slot that you then free by hand goes ahead of those, the latest first. Compacting keeps the order. So after a burst, collect before you create more objects or compact, even if you freed it by hand.
 
 A vacant slot takes 20 bytes. Once it's given back, the heap keeps 2 of them, and up to 2 more in reserve, so that a freed object's handle never reaches a later one. A program that made two million objects and kept ten holds 8 MB after compacting, where keeping the slots would take 45. After more bursts it can hold some 20 MB more, which Stet's allocator keeps for reuse. The tables of dictionaries, pins and weak objects keep the room that they grew to.
 
@@ -149,7 +149,7 @@ tests/model.tests runs generated steps beside plain lists, on objects of up to 4
 - an object is outdated exactly when one of its fields has widened since it was last touched;
 - a list of names keeps its Shape until `compact`, and gets a new one then;
 - `usage` adds up, and `compact` drops the vacant room and the unused shapes;
-- a new object takes the vacant slot that was freed last, or else the one after the heap's end;
+- a new object takes the slot that was last freed by hand since the latest collection, or else the lowest that's free;
 - the memory that `compact` takes depends only on what the objects hold now, except that giving back slots takes a copy of those that stay, and up to 2 bytes for each index ever used;
 - `held_by` is called once for each reachable id and for no other, and a collection is just as right when it has effects.
 

@@ -69,7 +69,7 @@ pub type Heap {
   deletion_limit: u8,
   names: Map<Text, Name> = Map(),
   slots: List<Slot> = [],
-  vacant_slots: List<u32> = [],
+  vacant_slots: List<u32> = [],  // The last is reused first.
   // The generation of each slot that `compact` has given back, from the highest index down to the
   // one after the last slot. If those started over at 0, their old handles would be live again.
   trimmed_generations: List<u16> = [],
@@ -117,7 +117,8 @@ pub fn Heap.name(edit self, text: Str) -> Name {
 
 pub fn Heap.text(self, name: Name) -> Str { @names.key_at(name.index) }
 
-// Returns a new object with no properties.
+// Returns a new object with no properties. It takes the slot that was last freed by hand since the
+// latest collection, or else the lowest that can be reused.
 pub fn Heap.create(edit self) -> Object {
   claim identical(
     @contents(result),
@@ -541,6 +542,7 @@ pub fn Heap.collect<E>(
 // What a foreign id holds, if the runtime doesn't say.
 pub fn nothing_held(_id: u64) -> List<Value> { [] }
 
+// It also lists the vacant slots afresh, from the highest down, so that the lowest is reused first.
 fn Heap.free_unmarked(edit self, is_marked: [Bool]) -> Size {
   proved require is_marked.size == @slots.size
   claim every object: Object {
@@ -553,11 +555,12 @@ fn Heap.free_unmarked(edit self, is_marked: [Bool]) -> Size {
   claim @only_freed_or_swept(old self) and result == old @object_count - @object_count
 
   var freed = 0
-  for index in 0..@slots.size {
+  @vacant_slots.clear()
+  for index in reverse 0..@slots.size {
     invariant every object: Object {
       identical(
         @contents(object),
-        if object.index >= index or is_marked[object.index] {
+        if object.index < index or is_marked.get(object.index) == true {
           (old self).contents(object)
         } else {
           none
@@ -565,9 +568,12 @@ fn Heap.free_unmarked(edit self, is_marked: [Bool]) -> Size {
       )
     }
 
-    if not is_marked[index] and @object_at(index) is some(object) {
+    if is_marked[index] { continue }
+    if @object_at(index) is some(object) {
       @free(object)
       freed += 1
+    } else if @slots[index].generation < last_generation {
+      @vacant_slots.push(u32(index))
     }
   }
 

@@ -244,6 +244,16 @@ test "retired slots are given back, and the heap grows past them without wearing
   }
 }
 
+test "a collection lists no retired slot for reuse, even one that it retires itself" {
+  var heap = Heap()
+  for _ in 1..last_generation { heap.free(heap.create()) }
+  (last, _, _, kept) = (heap.create(), heap.create(), heap.create(), heap.create())
+  if each(false, true) { heap.free(last) }
+  for _ in 0..each(1, 2) { heap.collect([:object(kept)]) }
+  if each(false, true) { heap.compact() }
+  expect List.filled_by(3, _ => heap.create().index) == [1, 2, 4]
+}
+
 test "an index that's given back on its last use is retired after that use" {
   var heap = Heap()
   for _ in 1..last_generation { heap.free(heap.create()) }
@@ -453,6 +463,6 @@ test "a pinned object is a root until its last unpin, and the next object isn't 
 
   heap.unpin(p)
   expect heap.collect([]).freed == 2
-  next = heap.create()
+  (_, next) = (heap.create(), heap.create())
   expect next.index == p.index and not heap.is_pinned(next) and heap.panics_on(:unpin, next)
 }

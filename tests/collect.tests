@@ -67,6 +67,18 @@ test "if the runtime fails to answer, its failure is passed on and nothing is fr
   expect heap.is_live(garbage)
 }
 
+test "a collection that frees nothing still reorders the vacant slots, and one that fails doesn't" {
+  var heap = Heap()
+  objects = List.filled_by(3, _ => heap.create())
+  for index in [1, 0, 2] { heap.free(objects[index]) }
+  expect heap.collect([:foreign(3)], id => fail UnknownId { id }) fails UnknownId { id: 3 }
+
+  has_collected = each(false, true)
+  if has_collected { expect heap.collect([]).freed == 0 }
+  indexes = List.filled_by(3, _ => heap.create().index)
+  expect indexes == if has_collected { [0, 1, 2] } else { [2, 0, 1] }
+}
+
 test "a freed object's handle doesn't keep the object that has its index" {
   var heap = Heap()
   (r, x) = (heap.create(), heap.create())
