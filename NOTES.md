@@ -34,5 +34,6 @@ None.
 - A weak object is itself freed unless it's reachable, and then its foreign ids aren't reachable through it. Pinning one doesn't make it keep its objects.
 - A property may go on holding a freed object, which `is_live` detects. In a weak object, it does so until the next collection. An index is retired after 65,535 objects have used it.
 - Slots that were freed by hand since the last collection are reused first, the latest first. A collection puts all the vacant slots in the order of rule 13, even if it frees nothing, unless it fails. Compacting keeps the order for the slots that stay. When none is left to use, the heap grows from its end.
+- After compacting, what the heap holds for dictionaries, pins and weakness is in step with what's left of them. A dictionary is only shrunk once more than half of the properties that it has had are gone.
 - An index whose slot was given back still counts the objects that have used it, so rule 3 holds when the heap grows over it again. A retired slot is given back like any other. It stays retired: the heap grows past it, and it counts as a slot again.
 - A heap has room for 2^32 objects, about as many names and shapes, 16 GiB of fields, and 4 GiB in one object. Going past either of the last two panics. Going past another stops the program, as running out of memory does.

@@ -42,7 +42,7 @@ demo/main.stet is a longer tour. Build and run it with `stet build demo/main.ste
 | `make_dictionary(object)` | Switches an object to a private dictionary at once. |
 | `shape_of(object)`, `layout(object)` | Return its shape, or its fields' offsets and representations. Both are none for a dictionary. |
 | `is_outdated(object)`, `room(object)`, `usage()` | Show what the heap is doing. `usage().slots` counts the slots, in use or not. |
-| `compact()` | Gives back spare room, unused shapes and the slots above the highest live object, and narrows fields to what they hold now. |
+| `compact()` | Gives back spare room, including that of dictionaries, pins and weakness, unused shapes and the slots above the highest live object. It also narrows fields to what they hold now. |
 
 ## Collecting
 The heap collects when you call `collect`, and only then.
@@ -72,12 +72,14 @@ fn main() {
 - **Foreign ids.** `held_by` is called once for each reachable id, and for no other. Without it, they hold nothing. `foreign_ids` lists them in ascending order, so that you can drop the rest of your own. `held_by` can't use the heap. If it fails, `collect` passes that on and changes nothing.
 - **Weak objects.** Their properties keep no object alive, but their foreign ids stay reachable, with all that those hold. A collection removes each property that holds a freed object, whenever that was freed. The object changes shape as after a deletion, which may outdate others, but nothing counts toward the limit. Objects that aren't weak go on holding freed handles.
 
-## Giving back slots
+## Giving back memory
 Each object has a *slot*, at its index. Freeing and collecting leave the slot vacant for a later object, so only `compact` lowers `usage().slots`. It gives back the slots above the highest index that a live object has, or all of them if none is live. The vacant slots below that stay, and are reused before the heap grows again.
 
 Objects never change their index, so **one live object with a high index keeps every slot below it.** After a collection, vacant slots are reused lowest index first, whenever they were freed, so new objects keep clear of a burst's high slots. A slot that you then free by hand goes ahead of those, the latest first. Compacting keeps the order. So after a burst, collect before you create more objects or compact, even if you freed it by hand.
 
-A vacant slot takes 20 bytes. Once it's given back, the heap keeps 2 of them, and up to 2 more in reserve, so that a freed object's handle never reaches a later one. A program that made two million objects and kept ten holds 8 MB after compacting, where keeping the slots would take 45. After more bursts it can hold some 20 MB more, which Stet's allocator keeps for reuse. The tables of dictionaries, pins and weak objects keep the room that they grew to.
+A vacant slot takes 20 bytes. Once it's given back, the heap keeps 2 of them, and up to 2 more in reserve, so that a freed object's handle never reaches a later one. A program that made two million objects and kept ten holds 8 MB after compacting, where keeping the slots would take 45. After more bursts it can hold some 20 MB more, which Stet's allocator keeps for reuse.
+
+Compacting also shrinks what the heap holds for dictionaries, pins and weakness, so that it's in step with what's left of them. A dictionary gives back its room if most of the properties that it has had are gone. Until you compact, they all keep the room that they grew to.
 
 ## Values and their sizes
 | Value | 1 byte | 2 bytes | 4 bytes | 8 bytes |
@@ -150,7 +152,7 @@ tests/model.tests runs generated steps beside plain lists, on objects of up to 4
 - a list of names keeps its Shape until `compact`, and gets a new one then;
 - `usage` adds up, and `compact` drops the vacant room and the unused shapes;
 - a new object takes the slot that was last freed by hand since the latest collection, or else the lowest that's free;
-- the memory that `compact` takes depends only on what the objects hold now, except that giving back slots takes a copy of those that stay, and up to 2 bytes for each index ever used;
+- the memory that `compact` takes depends only on what the objects hold now, except that giving back slots or shrinking a table takes a copy of what stays, and up to 2 bytes for each index ever used;
 - `held_by` is called once for each reachable id and for no other, and a collection is just as right when it has effects.
 
-tests/room.tests tries the learned room on generated histories, with objects that lose and regain properties, and tests/time.tests counts steps to show that an object doesn't pay for the fields before its first widened one. The default deletion limit, the sizes in the table above, retired indexes, and the reuse and return of freed memory have example tests. test/large.stet runs a million objects and objects with 200,000 properties, and times collecting a chain of two million and a weak object with 100,000 properties. It also times collecting and compacting after a burst of two million, and test/turns.sh times filling objects in turns. The memory that a program holds after one was measured by hand. No test reaches the heap's capacity.
+tests/room.tests tries the learned room on generated histories, with objects that lose and regain properties, and tests/time.tests counts steps to show that an object doesn't pay for the fields before its first widened one. The default deletion limit, the sizes in the table above, retired indexes, and the reuse and return of freed memory have example tests. test/large.stet runs a million objects and objects with 200,000 properties, and times collecting a chain of two million and a weak object with 100,000 properties. It also times collecting and compacting after a burst of two million, and test/turns.sh times filling objects in turns. tests/memory.tests tries what compacting leaves of generated bursts of dictionaries, pins and weak objects, and test/memory.stet measures it for large ones. What Stet's allocator keeps was measured by hand. No test reaches the heap's capacity.

@@ -375,8 +375,9 @@ pub fn Heap.usage(self) -> Usage {
 
 // Lays out the live objects afresh. That drops vacant and spare room, the shapes that they don't
 // need, what was learned and the slots above the highest of them, and narrows each field to the
-// values that it holds now. Objects and Names stay valid. It visits every property, and holds the
-// old and new layouts until it ends.
+// values that it holds now. It also shrinks the dictionaries, and the tables of pins and weakness.
+// Objects and Names stay valid. It visits every field, and holds the old and new layouts until it
+// ends.
 pub fn Heap.compact(edit self) {
   claim every object: Object { identical(@contents(object), (old self).contents(object)) }
   claim every object: Object { @has_expired(object) == (old self).has_expired(object) }
@@ -388,6 +389,7 @@ pub fn Heap.compact(edit self) {
   claim @vacant_slots == indexes_below(old @vacant_slots, @slots.size)
 
   @trim_slots()
+  @shrink_tables()
 
   // All the fields are widened before any is written, so that no object ends up outdated. Objects
   // are read as they are, since migrating them could take many times the memory that they'll need.
@@ -475,6 +477,14 @@ fn Heap.trim_slots(edit self) {
   @slots.shrink_to_fit()
   @vacant_slots.retain(index => index < kept)
   @vacant_slots.shrink_to_fit()
+}
+
+// Gives back the room of the dictionaries, properties, pins and weak objects that are gone.
+fn Heap.shrink_tables(edit self) {
+  for edit each in @dictionaries { each.dictionary.shrink() }
+  @dictionaries.shrink_to_fit()
+  @retentions.shrink_to_fit()
+  @swept.shrink_to_fit()
 }
 
 // Frees every object that can't be reached from the roots or from a pinned object. `held_by`

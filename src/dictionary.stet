@@ -68,6 +68,14 @@ pub fn Dictionary.delete(edit self, name: Name) -> Value? {
   @entries.swap_remove(name)?.value
 }
 
+// Gives back the spare room, if most of the entries that were ever added are gone. The deletions
+// then pay for the copy, and a large dictionary that's still in use isn't copied at all.
+pub fn Dictionary.shrink(edit self) {
+  claim identical(@listing, old @listing)
+
+  if @next_order > 2 * @entries.size { self = Dictionary.of(@properties()) }
+}
+
 pub fn Dictionary.properties(self) -> List<Property> {
   claim identical(result, @listing)
 

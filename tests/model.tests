@@ -120,13 +120,7 @@ fn World.run(edit self, step: Step) {
     :list(pick) => @check_object(Int(pick) % @objects.size)
     :delete(pick, key) => @delete(Int(pick) % @objects.size, @name(key))
     :compact => @compact()
-    :free(pick) => {
-      Plain { object, pins, .. } = @objects.remove(Int(pick) % @objects.size)
-      for _ in 0..pins { @heap.unpin(object) }
-      @heap.free(object)
-      @freed.push(object)
-      @freed_by_hand.push(object.index)
-    }
+    :free(pick) => @free(@objects[Int(pick) % @objects.size].object)
     :make_dictionary(pick) => {
       edit plain = @objects[Int(pick) % @objects.size]
       @heap.make_dictionary(plain.object)
@@ -182,6 +176,14 @@ fn World.create(edit self) {
   expect object.generation == @freed.count(earlier => earlier.index == object.index)
   if object.index == @slot_count { @slot_count += 1 }
   @objects.push(Plain { object })
+}
+
+fn World.free(edit self, object: Object) {
+  at = @objects.find_where(plain => plain.object == object) else panic("it isn't live")
+  for _ in 0..@objects.remove(at).pins { @heap.unpin(object) }
+  @heap.free(object)
+  @freed.push(object)
+  @freed_by_hand.push(object.index)
 }
 
 fn World.set(edit self, at: Int, name: Name, value: Value) {
@@ -428,20 +430,34 @@ test "it still does when tangled heaps are collected" (limit: DeletionLimit, see
   check_run(limit, 5, steps)
 }
 
-// The second compaction finds the same properties, and none of the history. The last slot is put to
-// use first, since the next test covers what it takes to give slots back.
+// Returns the objects that compacting may have to move to a smaller table: each dictionary that has
+// had a deletion, and the pinned and weak objects if there are too many for a Map to go unindexed.
+fn World.in_shrinking_tables(self) -> List<Plain> {
+  is_indexed = @objects.count(plain => plain.pins > 0 or plain.is_weak) > 8
+  @objects.filter(plain => {
+    (plain.is_dictionary and plain.deletions > 0)
+      or (is_indexed and (plain.pins > 0 or plain.is_weak))
+  })
+}
+
+// The second compaction finds the same properties, and none of the history. The next test covers
+// what it takes to shrink tables and give slots back, so this one first frees the objects in those
+// tables, and puts the last slot to use.
 test "the memory that compacting takes depends only on what the objects hold now" (
   limit: DeletionLimit,
   steps: List<Step>,
 ) {
   var world = world_after(limit, 40, steps)
+  for plain in world.in_shrinking_tables() { world.free(plain.object) }
   while world.slot_count > 0 and not world.is_in_use(world.slot_count - 1) { world.create() }
   first = sim.bytes_allocated(() => world.heap.compact())
   expect first == sim.bytes_allocated(() => world.heap.compact())
 }
 
-// In a test, a slot takes 20 bytes and not 16, since it keeps a place for what only proofs read.
-test "giving back slots takes only a copy of those that stay, and 2 bytes for each index" (
+// In a test, a slot takes 20 bytes and not 16, since it keeps a place for what only proofs read. A
+// table's entry takes up to 32, and is copied to be sorted and again each time that the table
+// doubles.
+test "giving back slots and tables takes only a copy of what stays, and 2 bytes for each index" (
   limit: DeletionLimit,
   steps: List<Step>,
 ) {
@@ -449,10 +465,12 @@ test "giving back slots takes only a copy of those that stay, and 2 bytes for ea
   index_count = Set.of(
     world.freed.map(object => object.index) + world.objects.map(plain => plain.object.index)
   ).size
+  entry_count = world.in_shrinking_tables().sum(plain => 1 + plain.properties.size)
   first = sim.bytes_allocated(() => world.heap.compact())
   extra = first - sim.bytes_allocated(() => world.heap.compact())
   usage = world.heap.usage()
-  expect 0 <= extra <= 20 * usage.slots + 4 * (usage.slots - usage.objects) + 2 * index_count
+  for_slots = 20 * usage.slots + 4 * (usage.slots - usage.objects) + 2 * index_count
+  expect 0 <= extra <= for_slots + 8 * 32 * entry_count
 }
 
 fn random_step(edit rng: random.Rng) -> Step {
