@@ -69,7 +69,22 @@ fn collected_dictionaries(count: Int) {
   }
 }
 
+fn missing_keys(count: Int) {
+  var heap = Heap()
+  dictionary = heap.create()
+  heap.make_dictionary(dictionary)
+  start = bytes_held()
+  for k in 0..count {
+    name = heap.name("key{k}")
+    check(heap.get(dictionary, name) is none, "the key is missing")
+  }
+
+  check(bytes_held() - start < megabyte, "looking up missing keys keeps no memory")
+  check(heap.property_count(dictionary) == 0, "the dictionary is still empty")
+}
+
 fn main() {
+  missing_keys(10_000_000)
   emptied_dictionaries(100, 100_000)
   collected_dictionaries(2_000_000)
 }
