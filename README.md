@@ -31,6 +31,7 @@ demo/main.stet is a longer tour. Build and run it with `stet build demo/main.ste
 |-|-|
 | `Heap(deletion_limit: 8)` | Makes a heap. Use its Objects, Names and Shapes with no other. |
 | `name(text)`, `text(name)` | Intern a text, and get it back. A name lasts as long as the heap. |
+| `find_name(text)` | Returns a text's name if it has one already, or else none. It changes nothing and keeps no memory. |
 | `create()`, `free(object)`, `is_live(object)` | Manage objects. Using a freed object panics, and so does freeing a pinned one. |
 | `collect(roots)`, `collect(roots, held_by)` | Frees the objects that can't be reached. Returns how many, and the reachable foreign ids. |
 | `pin(object)`, `unpin(object)`, `is_pinned(object)` | Keep an object alive for native code. Pins count, and unpinning an object that has none panics. |
@@ -43,6 +44,18 @@ demo/main.stet is a longer tour. Build and run it with `stet build demo/main.ste
 | `shape_of(object)`, `layout(object)` | Return its shape, or its fields' offsets and representations. Both are none for a dictionary. |
 | `is_outdated(object)`, `room(object)`, `usage()` | Show what the heap is doing. `usage().slots` counts the slots, in use or not. |
 | `compact()` | Gives back spare room, including that of dictionaries, pins and weakness, unused shapes and the slots above the highest live object. It also narrows fields to what they hold now. |
+
+## Computed keys
+Use `find_name` to read or delete by a key that a script computes, and `name` only to store. `name` would keep every missing key for good. If a text has no name, no object has that property.
+
+```stet
+import local/shapes { Heap, Object, Value }
+
+fn get_by_key(edit heap: Heap, object: Object, key: Str) -> Value? {
+  name = try heap.find_name(key)
+  heap.get(object, name)
+}
+```
 
 ## Collecting
 The heap collects when you call `collect`, and only then.

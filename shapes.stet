@@ -104,7 +104,8 @@ pub fn Heap.new(deletion_limit: u8 = default_deletion_limit) -> Heap {
   Heap { deletion_limit, tree: Tree(), arena: Arena() }
 }
 
-// Returns the one Name for this text. Do it once for each name in a script, and not at each access.
+// Returns the one Name for this text, which lasts as long as the heap. Do it once for each name in
+// a script, and not at each access.
 pub fn Heap.name(edit self, text: Str) -> Name {
   claim @text(result) == text
   claim if (old @names).get(text) is some(known) { result == known }
@@ -113,6 +114,15 @@ pub fn Heap.name(edit self, text: Str) -> Name {
 
   next = values.name_at(u32.of(@names.size) else out_of_memory())
   @names.get_or_insert(text, next)
+}
+
+// Returns a text's Name only if it has one already. Use it to read or delete by a computed key,
+// since it keeps no memory, and no object has a property whose text has no Name.
+pub fn Heap.find_name(self, text: Str) -> Name? {
+  claim every name: Name { (result == name) == @has_name(text, name) }
+  claim never allocates
+
+  @names.get(text)
 }
 
 pub fn Heap.text(self, name: Name) -> Str { @names.key_at(name.index) }

@@ -29,6 +29,19 @@ test "a text has one name" {
   expect heap.text(x) == "x" and heap.text(empty) == ""
 }
 
+test "asking for a text's name makes none, and finds one that was made" {
+  var heap = Heap()
+  text = each("x", "")
+  other = heap.name("other")
+  for _ in 0..2 { expect heap.find_name(text) is none }
+
+  name = heap.name(text)
+  expect heap.find_name(text) == name and name.index == other.index + 1
+  heap.collect([])
+  heap.compact()
+  expect heap.find_name(text) == name and heap.find_name("other") == other
+}
+
 test "a property that's nil isn't missing" {
   var heap = Heap()
   (object, x) = (heap.create(), heap.name("x"))

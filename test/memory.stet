@@ -75,8 +75,7 @@ fn missing_keys(count: Int) {
   heap.make_dictionary(dictionary)
   start = bytes_held()
   for k in 0..count {
-    name = heap.name("key{k}")
-    check(heap.get(dictionary, name) is none, "the key is missing")
+    check(heap.find_name("key{k}") is none, "the key has no name")
   }
 
   check(bytes_held() - start < megabyte, "looking up missing keys keeps no memory")
