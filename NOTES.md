@@ -8,7 +8,7 @@ None.
 2. My object lists its properties in the order that I added them, with a shape or with a dictionary.
 3. Changing one object never changes another's values, and a freed object's handle never reaches another object.
 4. Objects that I give the same properties and kinds of value in the same order share a shape, whatever happened in between, until one becomes a dictionary.
-5. A field is no wider than the values that it has been given require, and an outdated object is up to date once I touch it.
+5. A field is no wider than the values that it has been given require. However it's migrated or compacted, an object keeps its values and their order, and it's up to date once I touch it.
 6. An object becomes a private dictionary on the deletion that passes the limit, and not before.
 7. Objects that I keep building alike, one after another, get their room at once, if they lose no property on the way. One huge object gives no other its room, whatever it loses and regains.
 8. A collection frees every object that I can't reach, and none that I can. I can reach the roots, the pinned objects, and what a reachable object or foreign id holds. A weak object leads only to its foreign ids, and a freed object's handle leads nowhere.

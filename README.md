@@ -130,7 +130,7 @@ These rules hold after any calls, for objects of any size, with a shape or a dic
 - `get` returns exactly the value that was last stored, and `properties` lists the properties in the order that they were added. A float keeps its bits, except that all NaNs are one value.
 - `set` and `delete` change just the property that they name, and no other object's. The only other way for a live object to lose a property is for it to be weak, as below.
 - Widening, migrating, compacting and switching to a dictionary never change a value or the order.
-- A text always gets the same Name, and that Name gives the text back.
+- A text always gets the same Name, and that Name gives the text back. `find_name` returns that Name if the text has one, and none otherwise. It changes nothing and allocates nothing.
 
 **Shapes and layouts**
 - Two objects that aren't dictionaries share a shape if they have the same names in the same order, and not otherwise.
@@ -144,17 +144,18 @@ These rules hold after any calls, for objects of any size, with a shape or a dic
 - A freed object's handle is never live again, even if its slot is given back and the heap grows over it.
 - A collection frees every object that can't be reached, and none that can. It reports just the reachable foreign ids, ascending and each once.
 - A weak object that survives loses just the properties that hold freed objects. Every other survivor, and a weak one with nothing to lose, keeps its values, order, shape and room, and isn't migrated.
+- After a collection, and until an object is freed by hand, each new one takes the lowest index that has no live object and isn't retired, even if the heap is compacted in between. That a slot freed by hand goes first is only tested.
 - A collection brings no object nearer to becoming a dictionary. If `held_by` fails, it changes nothing at all.
 - Pins count, and a pinned object stays live until its last pin is removed. Only `pin`, `unpin` and `make_weak` change a live object's pins or weakness, and they migrate nothing and change no shape.
 
 **Compacting**
 - After `compact`, the heap has no slot above its highest live object. No other call gives back a slot.
 - Each live object keeps its handle, values, order, pins and weakness.
-- The vacant slots that stay keep their order. Which index a new object takes is only tested.
+- The vacant slots that stay keep their order.
 
 **What the proofs leave out**
 - They're about calls that return, and don't show that a call ends or that it doesn't panic. Using a freed object and running out of room are checked at run time.
-- They say nothing of a call's time, or of how much memory goes back to the system. The counts in `usage()` and a collection's `freed` are only tested.
+- They say nothing of a call's time, or of how much memory compacting gives back. The counts in `usage()` and a collection's `freed` are only tested.
 - The rules for collecting are proved for a `held_by` that looks its answers up in a table. One that has effects is only tested.
 - Nothing ties an Object or a Name to its heap. One from another heap can reach the wrong object or property, with no panic.
 

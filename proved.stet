@@ -53,6 +53,8 @@ fn make(edit heap: Heap, call: Call) {
     }
   }
 
+  claim if (old heap).reuses_lowest_first() and call is not :free(_) { heap.reuses_lowest_first() }
+
   match call {
     :name(text) => _ = heap.name(text)
     :create => _ = heap.create()
@@ -164,6 +166,40 @@ pub fn name_before_and_after(edit heap: Heap, text: Str, calls: [Call]) -> (Name
   }
 
   (before, heap.name(text))
+}
+
+// Once a text has a Name, asking for it gives that Name.
+pub fn name_then_find(edit heap: Heap, text: Str, calls: [Call]) -> (Name, Name?) {
+  claim result.1 == result.0
+
+  name = heap.name(text)
+  for call in calls {
+    invariant heap.has_name(text, name)
+
+    make(edit heap, call)
+  }
+
+  (name, heap.find_name(text))
+}
+
+// After a collection, and until one is freed by hand, a new object leaves no lower slot unused.
+pub fn create_after_collect(
+  edit heap: Heap,
+  roots: [Value],
+  runtime: Runtime,
+  calls: [Call],
+) -> Object {
+  proved require every call in calls { call is not :free(_) }
+  claim every index in 0..result.index { heap.is_taken(index) }
+
+  heap.collect(roots, id => runtime.held_by(id))
+  for call in calls {
+    invariant heap.reuses_lowest_first()
+
+    make(edit heap, call)
+  }
+
+  heap.create()
 }
 
 // A freed object's handle never reaches another object.

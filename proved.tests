@@ -6,6 +6,7 @@ test "each law returns after a widening, a compaction and a reused index" {
   expect store_then_read(edit heap, object, x, :int(7), calls) == Value.int(7)
   expect list_before_and_after(edit heap, object, calls).1 == [Property { name: x, value: :int(7) }]
   expect name_before_and_after(edit heap, "x", [:name("y"), :compact]) == (x, x)
+  expect name_then_find(edit heap, "x", [:name("y"), :compact]).1 == x
   expect not is_live_after_free(edit heap, object, [:create])
 }
 
@@ -19,4 +20,5 @@ test "each law returns after a collection" {
   expect not dangles_after_collect(edit heap, object, x, [:foreign(1)], runtime)
   expect collect_or_fail(edit heap, [:foreign(2)], runtime) fails UnknownId { id: 2 }
   expect is_live_while_pinned(edit heap, object, [:collect([], runtime)])
+  expect create_after_collect(edit heap, [], runtime, [:create, :compact]).index == 3
 }

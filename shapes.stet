@@ -96,6 +96,10 @@ pub type Heap {
   claim every method except [name, dictionary] { identical(@names, old @names) }
   // Only compacting gives back slots.
   claim every pub method except [compact] { @slots.size >= old @slots.size }
+  // Only freeing by hand upsets the order that a collection leaves the vacant slots in.
+  claim every method except [free, dictionary] {
+    if (old self).reuses_lowest_first() { @reuses_lowest_first() }
+  }
 
 pub fn Heap.new(deletion_limit: u8 = default_deletion_limit) -> Heap {
   claim result.deletion_limit == deletion_limit
@@ -136,6 +140,10 @@ pub fn Heap.create(edit self) -> Object {
   )
   claim (old self).contents(result) is none and not (old self).has_expired(result)
   claim @changed_only(old self, result)
+  claim result.generation < last_generation
+  claim if (old self).reuses_lowest_first() {
+    every index in 0..result.index { @is_taken(index) }
+  }
 
   @object_count += 1
   if @vacant_slots.pop() is some(index) {
@@ -169,6 +177,16 @@ pub fn Heap.free(edit self, object: Object) {
   claim @has_expired(object) and @changed_only(old self, object)
   claim (old self).contents(object) is some(was) and was.pins == 0
   claim @moved_no_other(old self, object) and @object_count == old @object_count - 1
+  claim @vacant_slots
+    == if @slots[object.index].is_reusable() {
+      old @vacant_slots + [object.index]
+    } else {
+      old @vacant_slots
+    }
+
+  claim every i in 0..@slots.size {
+    i == object.index or @slots[i].is_reusable() == (old @slots)[i].is_reusable()
+  }
 
   slot = @slot(object)
   if slot.has_retention() {
@@ -491,6 +509,8 @@ fn Heap.trim_slots(edit self) {
 
 // Gives back the room of the dictionaries, properties, pins and weak objects that are gone.
 fn Heap.shrink_tables(edit self) {
+  claim every object: Object { identical(@contents(object), (old self).contents(object)) }
+
   for edit each in @dictionaries { each.dictionary.shrink() }
   @dictionaries.shrink_to_fit()
   @retentions.shrink_to_fit()
@@ -526,7 +546,7 @@ pub fn Heap.collect<E>(
 
   claim @only_freed_or_swept(old self)
   claim if succeeds {
-    result.freed == old @object_count - @object_count
+    result.freed == old @object_count - @object_count and @reuses_lowest_first()
   } else {
     identical(self, old self)
   }
@@ -565,6 +585,7 @@ pub fn nothing_held(_id: u64) -> List<Value> { [] }
 // It also lists the vacant slots afresh, from the highest down, so that the lowest is reused first.
 fn Heap.free_unmarked(edit self, is_marked: [Bool]) -> Size {
   proved require is_marked.size == @slots.size
+  claim @reuses_lowest_first()
   claim every object: Object {
     identical(
       @contents(object),
@@ -577,6 +598,7 @@ fn Heap.free_unmarked(edit self, is_marked: [Bool]) -> Size {
   var freed = 0
   @vacant_slots.clear()
   for index in reverse 0..@slots.size {
+    invariant are_listed_from(@slots, @vacant_slots, index)
     invariant every object: Object {
       identical(
         @contents(object),
@@ -588,8 +610,8 @@ fn Heap.free_unmarked(edit self, is_marked: [Bool]) -> Size {
       )
     }
 
-    if is_marked[index] { continue }
     if @object_at(index) is some(object) {
+      if is_marked[index] { continue }
       @free(object)
       freed += 1
     } else if @slots[index].generation < last_generation {
@@ -954,6 +976,17 @@ pub spec fn Heap.has_expired(self, object: Object) -> Bool {
 // Whether there's no slot above the highest live object, and so none at all if no object is live.
 pub spec fn Heap.has_no_spare_slots(self) -> Bool {
   @slots.size == 0 or (@object_at(@slots.size - 1) is some(last) and @contents(last) is not none)
+}
+
+// Whether an index has a live object, or is retired.
+pub spec fn Heap.is_taken(self, index: Int) -> Bool {
+  @slots.get(index) is some(slot) and (slot.shape != vacant or slot.generation == last_generation)
+}
+
+// Whether the slots that can be reused wait in the order of their indexes.
+pub spec fn Heap.reuses_lowest_first(self) -> Bool {
+  opaque
+  are_listed_from(@slots, @vacant_slots, 0)
 }
 
 // Whether every other object has the contents that it had, and every freed one is still freed.
