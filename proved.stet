@@ -194,6 +194,7 @@ pub fn create_after_collect(
 
   heap.collect(roots, id => runtime.held_by(id))
   for call in calls {
+    // The collection leaves the vacant slots in order, and none of these calls upsets that.
     invariant heap.reuses_lowest_first()
 
     make(edit heap, call)

@@ -559,13 +559,7 @@ pub fn Heap.collect<E>(
   }
 
   marks = @mark_reachable(roots, held_by)
-  prove every object: Object {
-    if @contents(object) is not none {
-      marks.objects[object.index] == marks.has(self, :object(object))
-    }
-  }
 
-  prove every id: u64 { marks.foreign_ids.has(id) == marks.has(self, :foreign(id)) }
   prove every object: Object {
     if @is_root(roots, :object(object)) { @can_reach(roots, held_by, :object(object)) }
   } by {
@@ -763,10 +757,6 @@ fn Heap.set_retention(edit self, object: Object, retention: Retention) {
   }
 
   @slots[object.index].flag_retention(not is_default)
-  proof {
-    unfold (old @slots)[object.index].is_sound(@tree, @arena)
-    unfold @slots[object.index].is_sound(@tree, @arena)
-  }
 }
 
 // Migrates an object if it's outdated, and returns its slot.

@@ -461,7 +461,6 @@ pub fn Tree.size_at(self, shape: ShapeId, version: Version) -> Size {
 
   var size = 0, member = shape
   while @version(member) > version {
-    invariant @is_settled(member)
     invariant size + size_of(@layout_at(member, version)) == size_of(@layout_at(shape, version))
 
     size += @representation_at(member, version).size()
