@@ -43,7 +43,7 @@ demo/main.stet is a longer tour. Build and run it with `stet build demo/main.ste
 | `make_dictionary(object)` | Switches an object to a private dictionary at once. |
 | `shape_of(object)`, `layout(object)` | Return its shape, or its fields' offsets and representations. Both are none for a dictionary. |
 | `is_outdated(object)`, `room(object)`, `usage()` | Show what the heap is doing. `usage().slots` counts the slots, in use or not. |
-| `compact()` | Gives back spare room, including that of dictionaries, pins and weakness, unused shapes and the slots above the highest live object. It also narrows fields to what they hold now. |
+| `compact()` | Gives back spare room, unused shapes and the slots above the highest live object. It also shrinks dictionaries and the tables of pins and weakness, and narrows fields to what they hold now. |
 
 ## Computed keys
 Use `find_name` to read or delete by a key that a script computes, and `name` only to store. `name` would keep every missing key for good. If a text has no name, no object has that property.
@@ -88,7 +88,7 @@ fn main() {
 ## Giving back memory
 Each object has a *slot*, at its index. Freeing and collecting leave the slot vacant for a later object, so only `compact` lowers `usage().slots`. It gives back the slots above the highest index that a live object has, or all of them if none is live. The vacant slots below that stay, and are reused before the heap grows again.
 
-Objects never change their index, so **one live object with a high index keeps every slot below it.** After a collection, vacant slots are reused lowest index first, whenever they were freed, so new objects keep clear of a burst's high slots. A slot that you then free by hand goes ahead of those, the latest first. Compacting keeps the order. So after a burst, collect before you create more objects or compact, even if you freed it by hand.
+Objects never change their index, so **one live object with a high index keeps every slot below it.** After a collection, vacant slots are reused lowest index first, whenever they were freed, so new objects keep clear of a burst's high slots. A slot that you then free by hand goes ahead of those, the latest first. Compacting keeps the order. So if you free a burst by hand, collect before you create more objects.
 
 A vacant slot takes 20 bytes. Once it's given back, the heap keeps 2 of them, and up to 2 more in reserve, so that a freed object's handle never reaches a later one. A program that made two million objects and kept ten holds 8 MB after compacting, where keeping the slots would take 45. After more bursts it can hold some 20 MB more, which Stet's allocator keeps for reuse.
 
