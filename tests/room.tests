@@ -1,4 +1,4 @@
-// Tests rule 7 in NOTES.md on generated histories: objects that are built alike get their room at
+// Tests rule 6 in NOTES.md on generated histories: objects that are built alike get their room at
 // once, and one huge object doesn't make later ones huge. It sees only what a user would.
 
 import random
