@@ -160,7 +160,7 @@ These rules hold after any calls, for objects of any size, with a shape or a dic
 - Nothing ties an Object or a Name to its heap. One from another heap can reach the wrong object or property, with no panic.
 
 ## What's only tested
-tests/model.tests runs generated steps beside plain lists, on objects of up to 40 properties. So it tests that valid calls return, and also that:
+test/model.tests runs generated steps beside plain lists, on objects of up to 40 properties. So it tests that valid calls return, and also that:
 - a heap's fields are packed, and no wider than the values that they've been given require;
 - an object is outdated exactly when one of its fields has widened since it was last touched;
 - a list of names keeps its Shape until `compact`, and gets a new one then;
@@ -169,4 +169,4 @@ tests/model.tests runs generated steps beside plain lists, on objects of up to 4
 - the memory that `compact` takes depends only on what the objects hold now, except that giving back slots or shrinking a table takes a copy of what stays, and up to 2 bytes for each index ever used;
 - `held_by` is called once for each reachable id and for no other, and a collection is just as right when it has effects.
 
-tests/room.tests tries the learned room on generated histories, with objects that lose and regain properties, and tests/time.tests counts steps to show that an object doesn't pay for the fields before its first widened one. The default deletion limit, the sizes in the table above, retired indexes, and the reuse and return of freed memory have example tests. test/large.stet runs a million objects and objects with 200,000 properties, and times collecting a chain of two million and a weak object with 100,000 properties. It also times collecting and compacting after a burst of two million, and test/turns.sh times filling objects in turns. tests/memory.tests tries what compacting leaves of generated bursts of dictionaries, pins and weak objects, and test/memory.stet measures it for large ones. What Stet's allocator keeps was measured by hand. No test reaches the heap's capacity.
+test/room.tests tries the learned room on generated histories, with objects that lose and regain properties, and test/time.tests counts steps to show that an object doesn't pay for the fields before its first widened one. The default deletion limit, the sizes in the table above, retired indexes, and the reuse and return of freed memory have example tests. test/large.stet runs a million objects and objects with 200,000 properties, and times collecting a chain of two million and a weak object with 100,000 properties. It also times collecting and compacting after a burst of two million, and test/turns.sh times filling objects in turns. test/memory.tests tries what compacting leaves of generated bursts of dictionaries, pins and weak objects, and test/footprint.stet measures it for large ones. What Stet's allocator keeps was measured by hand. No test reaches the heap's capacity.

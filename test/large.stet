@@ -2,10 +2,7 @@
 // step whose time grew with the square of these would keep this from finishing.
 
 import shapes { Heap, Property, Value }
-
-fn check(is_true: Bool, what: Str) {
-  if not is_true { panic("it isn't true that {what}") }
-}
+import ./checks { check }
 
 fn many_objects(count: Int) {
   var heap = Heap()

@@ -2,5 +2,5 @@
 # The time limits are for an optimized program, and a .stet script gets a development build, in which
 # these calls take over twice as long.
 set -e
-stet build bench/turns.stet -o tmp/turns
-tmp/turns
+stet build test/turns.stet -o tmp/turns
+tmp/turns --full

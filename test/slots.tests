@@ -1,5 +1,5 @@
 // Examples of how compacting gives back slots, as a user sees it. model.tests tries it on generated
-// heaps, and test/large.stet on large ones.
+// heaps, and large.stet on large ones.
 
 import shapes { Heap, Object, Property, Value }
 import sim

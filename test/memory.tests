@@ -1,6 +1,5 @@
 // Tests what a heap still holds after compacting. A heap that has given its memory back has to ask
-// for it again, so these count what a second burst allocates. test/memory.stet measures large
-// heaps.
+// for it again, so these count what a second burst allocates. footprint.stet measures large heaps.
 
 import random
 import shapes { Heap, Name, Object, Value }

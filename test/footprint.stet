@@ -4,12 +4,9 @@
 import runtime
 import shapes { Heap, Property, Value }
 import tasks
+import ./checks { check }
 
 const megabyte = 1_000_000
-
-fn check(is_true: Bool, what: Str) {
-  if not is_true { panic("it isn't true that {what}") }
-}
 
 fn bytes_held() -> Int {
   _ = tasks.sleep(20ms)  // The count is from a sample that's up to 10 ms old.

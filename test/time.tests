@@ -1,5 +1,5 @@
 // Compares the work that the same calls take on small and large objects. It counts the steps that a
-// test runs, so the machine's speed doesn't matter. test/large.stet times the largest cases.
+// test runs, so the machine's speed doesn't matter. turns.stet times the largest cases.
 
 import random
 import runtime

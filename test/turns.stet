@@ -1,11 +1,8 @@
 // Builds objects in turns, where one widens each field that the others have just added, and checks
-// the time that it takes. test/turns.sh runs it.
+// the time that it takes. The full sizes need an optimized build, which turns.sh makes.
 
 import shapes { Heap, Name, Object, Property, Value }
-
-fn check(is_true: Bool, what: Str) {
-  if not is_true { panic("it isn't true that {what}") }
-}
+import ./checks { check }
 
 // The last row widens each column, and so outdates all the others before they get the next one.
 fn fill_by_columns(row_count: Int, column_count: Int) {
@@ -54,6 +51,7 @@ fn check_fields(edit heap: Heap, object: Object, alike: Object, names: [Name], v
 }
 
 fn main() {
-  fill_by_columns(20_000, 2000)
-  widen_in_turns(200_000)
+  divisor = if Env.args() is ["--full"] { 1 } else { 100 }
+  fill_by_columns(20_000 / divisor, 2000)
+  widen_in_turns(200_000 / divisor)
 }

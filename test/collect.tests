@@ -1,5 +1,5 @@
 // Examples of collecting, as a user sees it. model.tests tries it on generated heaps, and
-// test/large.stet on large ones.
+// large.stet on large ones.
 
 import shapes { Collection, Heap, Object, Value }
 
