@@ -1,26 +1,5 @@
 import sim
-import tasks
-
-// Creates an object with integer properties.
-fn Heap.build(edit self, properties: [(Str, Int)]) -> Object {
-  object = @create()
-  for (text, number) in properties { @put(object, text, :int(number)) }
-  object
-}
-
-fn Heap.put(edit self, object: Object, text: Str, value: Value) {
-  name = @name(text)
-  @set(object, name, value)
-}
-
-fn Heap.listing(edit self, object: Object) -> List<(Text, Value)> {
-  properties = @properties(object)
-  properties.map(property => (copy @text(property.name), property.value))
-}
-
-fn Heap.offsets(edit self, object: Object) -> List<u32> {
-  (@layout(object) else panic("it has no shape")).map(field => field.offset)
-}
+import ./test/helpers { Call, build, listing, make_call, offsets, panics_on, put, remove }
 
 test "a text has one name" {
   var heap = Heap()
@@ -52,21 +31,21 @@ test "a property that's nil isn't missing" {
 
 test "objects that are built alike share a shape" {
   var heap = Heap()
-  first = heap.build([("x", 1), ("y", 2)])
-  second = heap.build([("x", 3), ("y", 4)])
-  reversed = heap.build([("y", 2), ("x", 1)])
+  first = build(edit heap, [("x", 1), ("y", 2)])
+  second = build(edit heap, [("x", 3), ("y", 4)])
+  reversed = build(edit heap, [("y", 2), ("x", 1)])
   expect heap.shape_of(first) == heap.shape_of(second)
   expect heap.shape_of(first) != heap.shape_of(reversed)
 }
 
 test "a wider value outdates other objects, which migrate when they're touched" {
   var heap = Heap()
-  first = heap.build([("x", 1), ("y", 2)])
-  second = heap.build([("x", 3), ("y", 4)])
-  unrelated = heap.build([("y", 5)])
-  expect heap.offsets(first) == [0, 1]
+  first = build(edit heap, [("x", 1), ("y", 2)])
+  second = build(edit heap, [("x", 3), ("y", 4)])
+  unrelated = build(edit heap, [("y", 5)])
+  expect offsets(edit heap, first) == [0, 1]
 
-  heap.put(second, "x", :int(100_000))
+  put(edit heap, second, "x", :int(100_000))
   expect heap.is_outdated(first)
     and not heap.is_outdated(second)
     and not heap.is_outdated(unrelated)
@@ -74,152 +53,99 @@ test "a wider value outdates other objects, which migrate when they're touched" 
 
   y = heap.name("y")
   expect heap.get(first, y) == Value.int(2) and not heap.is_outdated(first)
-  expect heap.offsets(first) == [0, 4]
-  expect heap.listing(second) == [("x", :int(100_000)), ("y", :int(4))]
+  expect offsets(edit heap, first) == [0, 4]
+  expect listing(edit heap, second) == [("x", :int(100_000)), ("y", :int(4))]
 }
 
 test "an object can miss many widenings, and an integer doesn't turn into a float" {
   var heap = Heap()
-  idle = heap.build([("a", -1), ("b", (1 << 53) + 1), ("c", 3)])
-  busy = heap.build([("a", 0), ("b", 0), ("c", 0)])
+  idle = build(edit heap, [("a", -1), ("b", (1 << 53) + 1), ("c", 3)])
+  busy = build(edit heap, [("a", 0), ("b", 0), ("c", 0)])
   for value in [Value.int(300), :int(70_000), :float(0.1), :object(idle)] {
-    for text in ["c", "a", "b"] { heap.put(busy, text, value) }
+    for text in ["c", "a", "b"] { put(edit heap, busy, text, value) }
   }
 
-  expect heap.listing(idle) == [("a", :int(-1)), ("b", :int((1 << 53) + 1)), ("c", :int(3))]
-  expect heap.offsets(idle) == [0, 9, 18]
-}
-
-fn Heap.remove(edit self, object: Object, text: Str) -> Value? {
-  name = @name(text)
-  @delete(object, name)
+  expect listing(edit heap, idle) == [("a", :int(-1)), ("b", :int((1 << 53) + 1)), ("c", :int(3))]
+  expect offsets(edit heap, idle) == [0, 9, 18]
 }
 
 test "after a deletion, an object shares the shape of those that never had the property" {
   var heap = Heap()
-  narrow = heap.build([("a", 1), ("c", 3)])
-  object = heap.build([("a", 1), ("b", 2), ("c", 3000)])
-  expect heap.remove(object, "b") == Value.int(2)
+  narrow = build(edit heap, [("a", 1), ("c", 3)])
+  object = build(edit heap, [("a", 1), ("b", 2), ("c", 3000)])
+  expect remove(edit heap, object, "b") == Value.int(2)
   expect heap.shape_of(object) == heap.shape_of(narrow)
-  expect heap.listing(object) == [("a", :int(1)), ("c", :int(3000))]
-  expect heap.listing(narrow) == [("a", :int(1)), ("c", :int(3))]
+  expect listing(edit heap, object) == [("a", :int(1)), ("c", :int(3000))]
+  expect listing(edit heap, narrow) == [("a", :int(1)), ("c", :int(3))]
 }
 
 test "the deletion that passes the limit makes a dictionary, and a miss doesn't count" {
   limit: u8 = each(0, 1, default_deletion_limit, 255)
   var heap = Heap(limit)
-  object = heap.build([("a", 1), ("b", 2), ("c", 3)])
-  other = heap.build([("a", 1), ("b", 2), ("c", 3)])
+  object = build(edit heap, [("a", 1), ("b", 2), ("c", 3)])
+  other = build(edit heap, [("a", 1), ("b", 2), ("c", 3)])
   for _ in 0..limit {
-    expect heap.remove(object, "c") == Value.int(3) and heap.remove(object, "c") is none
-    heap.put(object, "c", :int(3))
+    expect remove(edit heap, object, "c") == Value.int(3) and remove(edit heap, object, "c") is none
+    put(edit heap, object, "c", :int(3))
   }
 
   expect heap.shape_of(object) == heap.shape_of(other)
-  expect heap.remove(object, "a") == Value.int(1)
+  expect remove(edit heap, object, "a") == Value.int(1)
   expect heap.shape_of(object) is none and heap.shape_of(other) is not none
 
-  heap.put(object, "a", :nil)
-  heap.put(object, "b", :float(0.1))
-  expect heap.listing(object) == [("b", :float(0.1)), ("c", :int(3)), ("a", :nil)]
+  put(edit heap, object, "a", :nil)
+  put(edit heap, object, "b", :float(0.1))
+  expect listing(edit heap, object) == [("b", :float(0.1)), ("c", :int(3)), ("a", :nil)]
   expect not heap.is_outdated(other)
 }
 
 test "a heap that's made with no argument switches on the ninth deletion" {
   var heap = Heap()
-  object = heap.build([("kept", 1)])
+  object = build(edit heap, [("kept", 1)])
   for deletions in 1..=9 {
-    heap.put(object, "x", :nil)
-    expect heap.remove(object, "x") == Value.nil
+    put(edit heap, object, "x", :nil)
+    expect remove(edit heap, object, "x") == Value.nil
     expect (heap.shape_of(object) is none) == (deletions == 9)
   }
 }
 
 test "a freed object's slot and block go to the next one, which starts empty" {
   var heap = Heap()
-  first = heap.build([("x", 1)])
+  first = build(edit heap, [("x", 1)])
   heap.free(first)
-  second = heap.build([("y", 2)])
+  second = build(edit heap, [("y", 2)])
   expect second.index == first.index and heap.arena.bytes.size == 4
   expect heap.is_live(second) and not heap.is_live(first)
-  expect heap.listing(second) == [("y", :int(2))]
-}
-
-type Call =
-  | get
-  | set
-  | delete
-  | make_dictionary
-  | properties
-  | count
-  | shape_of
-  | layout
-  | room
-  | is_outdated
-  | free
-  | pin
-  | unpin
-  | is_pinned
-  | make_weak
-  | is_weak
-
-fn Heap.call(edit self, call: Call, object: Object, name: Name) {
-  match call {
-    :get => _ = @get(object, name)
-    :set => @set(object, name, :int(3))
-    :delete => @delete(object, name)
-    :make_dictionary => @make_dictionary(object)
-    :properties => _ = @properties(object)
-    :count => _ = @property_count(object)
-    :shape_of => _ = @shape_of(object)
-    :layout => _ = @layout(object)
-    :room => _ = @room(object)
-    :is_outdated => _ = @is_outdated(object)
-    :free => @free(object)
-    :pin => @pin(object)
-    :unpin => @unpin(object)
-    :is_pinned => _ = @is_pinned(object)
-    :make_weak => @make_weak(object)
-    :is_weak => _ = @is_weak(object)
-  }
+  expect listing(edit heap, second) == [("y", :int(2))]
 }
 
 test "the calls that touch an object migrate it, even for a missing property, and no others do" {
   var heap = Heap()
-  idle = heap.build([("x", 1), ("y", 2)])
-  _ = heap.build([("x", 100_000), ("y", 4)])
+  idle = build(edit heap, [("x", 1), ("y", 2)])
+  _ = build(edit heap, [("x", 100_000), ("y", 4)])
   name = heap.name(each("y", "missing"))
   touching = [Call.get, :set, :delete, :properties, :layout]
   call = each(Call.all.filter(other => other != :free and other != :make_dictionary))
   if call == :unpin { heap.pin(idle) }
-  heap.call(call, idle, name)
+  make_call(edit heap, call, idle, name)
   expect heap.is_outdated(idle) == not touching.has(call)
 }
 
 test "an outdated object's layout is the latest, even if nothing has worked that out yet" {
   var heap = Heap()
-  idle = heap.build([("x", 1), ("y", 2)])
-  _ = heap.build([("x", 100_000)])
-  expect heap.offsets(idle) == [0, 4] and heap.room(idle) == 8
-}
-
-fn call_on_freed_object(call: Call) {
-  var heap = Heap()
-  freed = heap.build([("x", 1)])
-  heap.free(freed)
-  successor = heap.build([("x", 2)])
-  if call == :unpin { heap.pin(successor) }
-  x = heap.name("x")
-  heap.call(call, freed, x)
+  idle = build(edit heap, [("x", 1), ("y", 2)])
+  _ = build(edit heap, [("x", 100_000)])
+  expect offsets(edit heap, idle) == [0, 4] and heap.room(idle) == 8
 }
 
 test "every call panics on a freed object, and doesn't reach the one that has its slot" {
-  sim.allow_panics(1)
+  var heap = Heap()
+  freed = build(edit heap, [("x", 1)])
+  heap.free(freed)
+  successor = build(edit heap, [("x", 2)])
   call = each(Call.all)
-  expect tasks.isolated(() => call_on_freed_object(call)) fails tasks.StopReport {
-    reason: :panic,
-    ..,
-  }
+  if call == :unpin { heap.pin(successor) }
+  expect panics_on(heap, call, freed)
 }
 
 test "a vacant slot isn't live, even for another heap's handle that has its generation" {
@@ -282,9 +208,9 @@ test "an index that's given back on its last use is retired after that use" {
 // property, and frees it, so that only the heap's memory of it is left.
 fn Heap.first_room(edit self, field_count: Int, value: Value = :int(1)) -> Int {
   object = @create()
-  @put(object, "p0", value)
+  put(edit self, object, "p0", value)
   room = @room(object)
-  for i in 1..field_count { @put(object, "p{i}", value) }
+  for i in 1..field_count { put(edit self, object, "p{i}", value) }
   @free(object)
   room
 }
@@ -303,9 +229,9 @@ test "the room follows a widening" {
 
 test "the room counts a widening that came after the objects that it's learned from" {
   var heap = Heap()
-  short = heap.build([("p0", 1)])
+  short = build(edit heap, [("p0", 1)])
   _ = [12, 8].map(count => heap.first_room(count))
-  heap.put(short, "p0", :int(1 << 40))
+  put(edit heap, short, "p0", :int(1 << 40))
 
   // The smaller of those two would now take 15 bytes.
   expect heap.first_room(8) == 16
@@ -320,7 +246,7 @@ test "a huge object is forgotten once smaller ones have followed it" {
   var heap = Heap()
   for count in [1000, 8, 8, 8, 1000, 1] { _ = heap.first_room(count) }
   object = heap.create()
-  for i in 0..8 { heap.put(object, "p{i}", :int(1)) }
+  for i in 0..8 { put(edit heap, object, "p{i}", :int(1)) }
   expect heap.room(object) == 8
 }
 
@@ -332,11 +258,11 @@ test "when objects get smaller, only the first of them gets too much room" {
 test "objects that start differently learn apart, even when they're built in turns" {
   var heap = Heap(), rooms = (0, 0)
   for _ in 0..3 {
-    (large, small) = (heap.build([("a", 1)]), heap.build([("b", 1)]))
+    (large, small) = (build(edit heap, [("a", 1)]), build(edit heap, [("b", 1)]))
     rooms = (heap.room(large), heap.room(small))
     for i in 1..24 {
-      heap.put(large, "p{i}", :nil)
-      if i < 8 { heap.put(small, "p{i}", :nil) }
+      put(edit heap, large, "p{i}", :nil)
+      if i < 8 { put(edit heap, small, "p{i}", :nil) }
     }
   }
 
@@ -345,10 +271,10 @@ test "objects that start differently learn apart, even when they're built in tur
 
 test "compacting drops what only freed objects and overwritten values needed" {
   var heap = Heap()
-  gone = heap.build([("a", 1), ("b", 2), ("c", 3)])
-  kept = heap.build([("x", 1 << 40)])
-  old_shape = heap.shape_of(heap.build([("a", 1)]))
-  heap.put(kept, "x", :int(7))
+  gone = build(edit heap, [("a", 1), ("b", 2), ("c", 3)])
+  kept = build(edit heap, [("x", 1 << 40)])
+  old_shape = heap.shape_of(build(edit heap, [("a", 1)]))
+  put(edit heap, kept, "x", :int(7))
   heap.free(gone)
   expect heap.usage()
     == Usage { objects: 2, dictionaries: 0, slots: 3, shapes: 5, field_bytes: 12, vacant_bytes: 4 }
@@ -356,7 +282,7 @@ test "compacting drops what only freed objects and overwritten values needed" {
   heap.compact()
   expect heap.usage()
     == Usage { objects: 2, dictionaries: 0, slots: 3, shapes: 3, field_bytes: 8, vacant_bytes: 0 }
-  expect heap.listing(kept) == [("x", :int(7))]
+  expect listing(edit heap, kept) == [("x", :int(7))]
 
   // The new shape for x has the id that the old one for a had.
   expect heap.shape_of(kept)?.id == 1 and old_shape?.id == 1
@@ -367,7 +293,10 @@ test "compacting drops what only freed objects and overwritten values needed" {
 // in each of their fields and been freed.
 fn cost_to_compact_after(value: Value) -> Int {
   var heap = Heap()
-  for _ in 0..1000 { _ = heap.build([("p0", 1), ("p1", 2), ("p2", 3), ("p3", 4)]) }
+  for _ in 0..1000 {
+    _ = build(edit heap, [("p0", 1), ("p1", 2), ("p2", 3), ("p3", 4)])
+  }
+
   _ = heap.first_room(4, value)
   sim.bytes_allocated(() => heap.compact())
 }
@@ -378,13 +307,13 @@ test "compacting doesn't first pay for a widening that it's about to undo" {
 
 test "an outdated object migrates even if its old layout was just looked up" {
   var heap = Heap()
-  idle = heap.build([("x", 1), ("y", 2)])
-  busy = heap.build([("x", 3), ("y", 4)])
+  idle = build(edit heap, [("x", 1), ("y", 2)])
+  busy = build(edit heap, [("x", 3), ("y", 4)])
   (y, z) = (heap.name("y"), heap.name("z"))
   expect heap.get(idle, y) == Value.int(2) and heap.get(idle, z) is none
 
   // The second read caches the new layout, which isn't the one that the idle object is in.
-  heap.put(busy, "x", :int(100_000))
+  put(edit heap, busy, "x", :int(100_000))
   if each(false, true) { expect heap.get(busy, y) == Value.int(4) }
   expect heap.get(idle, y) == Value.int(2) and not heap.is_outdated(idle)
 }
@@ -399,7 +328,7 @@ test "names that compete for a place in the cache keep their own values" {
 
 test "shapes that compete for a place in the cache keep their own layouts" {
   var heap = Heap()
-  objects = List.filled_by(1500, i => heap.build([("p{i}", 1 << (i % 40)), ("x", i)]))
+  objects = List.filled_by(1500, i => build(edit heap, [("p{i}", 1 << (i % 40)), ("x", i)]))
   x = heap.name("x")
   for i, object in objects { expect heap.get(object, x) == Value.int(i) }
 }
@@ -412,7 +341,7 @@ test "fields that lie more than 64 KiB into an object are read, written and migr
     heap.set(object, name, :int(if i == 0 { 0 } else { i << 32 }))
   }
 
-  expect heap.offsets(object).last() == 1 + 8298 * 8
+  expect offsets(edit heap, object).last() == 1 + 8298 * 8
 
   // The first of each pair of calls fills the cache, and the second uses it.
   for i in 1..names.size {
@@ -423,24 +352,10 @@ test "fields that lie more than 64 KiB into an object are read, written and migr
     for number in [0, -i] { heap.set(object, name, :int(number)) }
   }
 
-  _ = heap.build([("p0", 1 << 40)])
+  _ = build(edit heap, [("p0", 1 << 40)])
   expect heap.is_outdated(object)
   expect heap.properties(object)
     == List.filled_by(8300, i => Property { name: names[i], value: :int(-i) })
-}
-
-// Whether a call panics. It's made on a copy of the heap.
-fn Heap.panics_on(self, call: Call, object: Object) -> Bool {
-  sim.allow_panics(1)
-  tasks.isolated(() => {
-    var heap = copy self
-    x = heap.name("x")
-    heap.call(call, object, x)
-  }) catch tasks.StopReport { reason: :panic, .. } {
-    return true
-  }
-
-  false
 }
 
 test "two pins need two unpins, and until then the object can't be freed" {
@@ -450,8 +365,8 @@ test "two pins need two unpins, and until then the object can't be freed" {
   unpins = each(0..=2)
   for _ in 0..unpins { heap.unpin(object) }
   expect heap.is_pinned(object) == (unpins < 2)
-  expect heap.panics_on(:free, object) == (unpins < 2)
-  expect heap.panics_on(:unpin, object) == (unpins == 2)
+  expect panics_on(heap, :free, object) == (unpins < 2)
+  expect panics_on(heap, :unpin, object) == (unpins == 2)
 }
 
 test "an object that's no longer pinned takes no more memory than one that never was" {
@@ -465,17 +380,17 @@ test "an object that's no longer pinned takes no more memory than one that never
 test "a pinned object is a root until its last unpin, and the next object isn't pinned" {
   var heap = Heap()
   (q, p) = (heap.create(), heap.create())
-  heap.put(p, "q", :object(q))
+  put(edit heap, p, "q", :object(q))
   for _ in 0..2 { heap.pin(p) }
   expect heap.collect([]).freed == 0
 
   heap.unpin(p)
   heap.compact()
   expect heap.collect([]).freed == 0
-  expect heap.is_pinned(p) and heap.panics_on(:free, p)
+  expect heap.is_pinned(p) and panics_on(heap, :free, p)
 
   heap.unpin(p)
   expect heap.collect([]).freed == 2
   (_, next) = (heap.create(), heap.create())
-  expect next.index == p.index and not heap.is_pinned(next) and heap.panics_on(:unpin, next)
+  expect next.index == p.index and not heap.is_pinned(next) and panics_on(heap, :unpin, next)
 }

@@ -1,17 +1,8 @@
 // Examples of collecting, as a user sees it. model.tests tries it on generated heaps, and
 // large.stet on large ones.
 
-import shapes { Collection, Heap, Object, Value }
-
-fn Heap.put(edit self, object: Object, text: Str, value: Value) {
-  name = @name(text)
-  @set(object, name, value)
-}
-
-fn Heap.listing(edit self, object: Object) -> List<(Text, Value)> {
-  properties = @properties(object)
-  properties.map(property => (copy @text(property.name), property.value))
-}
+import shapes { Collection, Heap, Value }
+import ./helpers { listing, put }
 
 test "cycles are freed, and what the roots lead to is kept, through a dictionary too" {
   var heap = Heap()
@@ -19,7 +10,7 @@ test "cycles are freed, and what the roots lead to is kept, through a dictionary
   (d, e, f) = (heap.create(), heap.create(), heap.create())
   heap.make_dictionary(d)
   for (holder, held) in [(a, b), (b, a), (f, f), (c, d), (d, e)] {
-    heap.put(holder, "next", :object(held))
+    put(edit heap, holder, "next", :object(held))
   }
 
   roots = [Value.object(c), :object(c), :int(7)]
@@ -34,8 +25,8 @@ test "cycles are freed, and what the roots lead to is kept, through a dictionary
 test "the runtime is asked once about each reachable foreign id, and about no other" {
   var heap = Heap(), asked = List<u64>()
   (r, q, p) = (heap.create(), heap.create(), heap.create())
-  heap.put(r, "closure", :foreign(9))
-  heap.put(q, "closure", :foreign(5))
+  put(edit heap, r, "closure", :foreign(9))
+  put(edit heap, q, "closure", :foreign(5))
   collection = heap.collect([:object(r)], id => {
     asked.push(id)
     match id {
@@ -82,23 +73,23 @@ test "a collection that frees nothing still reorders the vacant slots, and one t
 test "a freed object's handle doesn't keep the object that has its index" {
   var heap = Heap()
   (r, x) = (heap.create(), heap.create())
-  heap.put(r, "x", :object(x))
+  put(edit heap, r, "x", :object(x))
   heap.free(x)
   y = heap.create()
   expect y.index == x.index
 
   second_root = each(Value.object(x), :foreign(1))
   expect heap.collect([:object(r), second_root], _ => [:object(x)]).freed == 1
-  expect heap.listing(r) == [("x", :object(x))]
+  expect listing(edit heap, r) == [("x", :object(x))]
   expect not heap.is_live(x) and not heap.is_live(y)
 }
 
 test "an outdated object is read in the layout that it has, and stays outdated" {
   var heap = Heap()
   (idle, busy, held) = (heap.create(), heap.create(), heap.create())
-  heap.put(idle, "x", :int(1))
-  heap.put(idle, "next", :object(held))
-  heap.put(busy, "x", :float(0.1))
+  put(edit heap, idle, "x", :int(1))
+  put(edit heap, idle, "next", :object(held))
+  put(edit heap, busy, "x", :float(0.1))
   expect heap.collect([:object(idle)]).freed == 1
   expect heap.is_live(held) and heap.is_outdated(idle) and heap.room(idle) == 4
 }
@@ -108,14 +99,14 @@ test "a weak object loses its freed objects, and that doesn't count toward the l
   (w, p, q) = (heap.create(), heap.create(), heap.create())
   heap.make_weak(w)
   kept: List<(Text, Value)> = [("b", :int(1)), ("c", :object(q)), ("d", :foreign(4))]
-  heap.put(w, "a", :object(p))
-  for (text, value) in kept { heap.put(w, text, value) }
-  heap.put(w, "e", :object(p))
+  put(edit heap, w, "a", :object(p))
+  for (text, value) in kept { put(edit heap, w, text, value) }
+  put(edit heap, w, "e", :object(p))
   expect heap.collect([:object(w)], _ => [:object(q)]) == Collection { freed: 1, foreign_ids: [4] }
-  expect heap.listing(w) == kept
+  expect listing(edit heap, w) == kept
 
   alike = heap.create()
-  for (text, value) in kept { heap.put(alike, text, value) }
+  for (text, value) in kept { put(edit heap, alike, text, value) }
   expect heap.shape_of(w) == heap.shape_of(alike)
 
   (b, d) = (heap.name("b"), heap.name("d"))
@@ -124,41 +115,42 @@ test "a weak object loses its freed objects, and that doesn't count toward the l
   heap.delete(w, d)
   expect heap.shape_of(w) is none and heap.is_weak(w)
   expect heap.collect([:object(w)], _ => [:object(q)]) == Collection { freed: 2, foreign_ids: [] }
-  expect heap.listing(w) == []
+  expect listing(edit heap, w) == []
 }
 
 test "a weak object loses an object that was freed by hand, even if its index is in use again" {
   var heap = Heap()
   (w, gone) = (heap.create(), heap.create())
-  heap.put(w, "gone", :object(gone))
-  heap.put(w, "itself", :object(w))
+  put(edit heap, w, "gone", :object(gone))
+  put(edit heap, w, "itself", :object(w))
   heap.free(gone)
   successor = heap.create()
   heap.make_weak(w)
   if each(false, true) { heap.make_dictionary(w) }
   expect heap.property_count(w) == 2
   expect heap.collect([:object(w), :object(successor)]).freed == 0
-  expect heap.listing(w) == [("itself", :object(w))]
+  expect listing(edit heap, w) == [("itself", :object(w))]
 }
 
 test "a weak object that loses a property may outdate others, and one that loses none isn't touched" {
   var heap = Heap()
   (loser, idle) = (heap.create(), heap.create())
-  heap.put(loser, "gone", :object(heap.create()))
-  heap.put(loser, "x", :int(1 << 40))
-  heap.put(idle, "x", :int(1))
+  put(edit heap, loser, "gone", :object(heap.create()))
+  put(edit heap, loser, "x", :int(1 << 40))
+  put(edit heap, idle, "x", :int(1))
   for object in [loser, idle] { heap.make_weak(object) }
   expect heap.collect([:object(loser), :object(idle)]).freed == 1
   expect heap.shape_of(loser) == heap.shape_of(idle)
   expect heap.is_outdated(idle) and heap.room(idle) == 4
-  expect heap.listing(loser) == [("x", :int(1 << 40))] and heap.listing(idle) == [("x", :int(1))]
+  expect listing(edit heap, loser) == [("x", :int(1 << 40))]
+    and listing(edit heap, idle) == [("x", :int(1))]
 }
 
 test "a weak object keeps its foreign ids only while it's reachable, and its successor isn't weak" {
   var heap = Heap()
   w = heap.create()
-  heap.put(w, "cached", :object(heap.create()))
-  heap.put(w, "closure", :foreign(4))
+  put(edit heap, w, "cached", :object(heap.create()))
+  put(edit heap, w, "closure", :foreign(4))
   heap.pin(w)
   for _ in 0..2 { heap.make_weak(w) }
   expect heap.collect([]) == Collection { freed: 1, foreign_ids: [4] }
