@@ -1,5 +1,5 @@
 import sim
-import ./test/helpers { Call, build, listing, make_call, offsets, panics_on, put, remove }
+import ./test/helpers { Call, build, fill, listing, make_call, offsets, panics_on, put, remove }
 
 test "a text has one name" {
   var heap = Heap()
@@ -204,71 +204,6 @@ test "an index that's given back on its last use is retired after that use" {
   expect heap.create().index == 1
 }
 
-// Builds an object with the same value in each field. Returns the room that it had after its first
-// property, and frees it, so that only the heap's memory of it is left.
-fn Heap.first_room(edit self, field_count: Int, value: Value = :int(1)) -> Int {
-  object = @create()
-  put(edit self, object, "p0", value)
-  room = @room(object)
-  for i in 1..field_count { put(edit self, object, "p{i}", value) }
-  @free(object)
-  room
-}
-
-test "once two objects have grown alike, later ones get their room at once" {
-  var heap = Heap()
-  expect [20, 20, 20, 20].map(count => heap.first_room(count)) == [4, 4, 20, 20]
-}
-
-test "the room follows a widening" {
-  var heap = Heap()
-  _ = [8, 8, 8].map(count => heap.first_room(count))
-  _ = heap.first_room(8, :int(100_000))
-  expect heap.first_room(8) == 32
-}
-
-test "the room counts a widening that came after the objects that it's learned from" {
-  var heap = Heap()
-  short = build(edit heap, [("p0", 1)])
-  _ = [12, 8].map(count => heap.first_room(count))
-  put(edit heap, short, "p0", :int(1 << 40))
-
-  // The smaller of those two would now take 15 bytes.
-  expect heap.first_room(8) == 16
-}
-
-test "one huge object doesn't make later ones huge" {
-  var heap = Heap()
-  expect [1000, 8, 8, 1000, 8, 8].map(count => heap.first_room(count)) == [4, 4, 8, 8, 8, 8]
-}
-
-test "a huge object is forgotten once smaller ones have followed it" {
-  var heap = Heap()
-  for count in [1000, 8, 8, 8, 1000, 1] { _ = heap.first_room(count) }
-  object = heap.create()
-  for i in 0..8 { put(edit heap, object, "p{i}", :int(1)) }
-  expect heap.room(object) == 8
-}
-
-test "when objects get smaller, only the first of them gets too much room" {
-  var heap = Heap()
-  expect [64, 64, 64, 8, 8].map(count => heap.first_room(count)) == [4, 4, 64, 64, 8]
-}
-
-test "objects that start differently learn apart, even when they're built in turns" {
-  var heap = Heap(), rooms = (0, 0)
-  for _ in 0..3 {
-    (large, small) = (build(edit heap, [("a", 1)]), build(edit heap, [("b", 1)]))
-    rooms = (heap.room(large), heap.room(small))
-    for i in 1..24 {
-      put(edit heap, large, "p{i}", :nil)
-      if i < 8 { put(edit heap, small, "p{i}", :nil) }
-    }
-  }
-
-  expect rooms == (24, 8)
-}
-
 test "compacting drops what only freed objects and overwritten values needed" {
   var heap = Heap()
   gone = build(edit heap, [("a", 1), ("b", 2), ("c", 3)])
@@ -297,7 +232,9 @@ fn cost_to_compact_after(value: Value) -> Int {
     _ = build(edit heap, [("p0", 1), ("p1", 2), ("p2", 3), ("p3", 4)])
   }
 
-  _ = heap.first_room(4, value)
+  wide = heap.create()
+  fill(edit heap, wide, 4, value)
+  heap.free(wide)
   sim.bytes_allocated(() => heap.compact())
 }
 

@@ -16,6 +16,11 @@ pub fn put(edit heap: Heap, object: Object, text: Str, value: Value) {
   heap.set(object, name, value)
 }
 
+// Sets this many properties, which are named from p0 on.
+pub fn fill(edit heap: Heap, object: Object, count: Int, value: Value = :int(1)) {
+  for i in 0..count { put(edit heap, object, "p{i}", value) }
+}
+
 pub fn remove(edit heap: Heap, object: Object, text: Str) -> Value? {
   name = heap.name(text)
   heap.delete(object, name)

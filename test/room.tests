@@ -1,8 +1,134 @@
-// Tests rule 6 in NOTES.md on generated histories: objects that are built alike get their room at
-// once, and one huge object doesn't make later ones huge. It sees only what a user would.
+// Tests learned room, which is rule 6 in NOTES.md: objects that are built alike get their room at
+// once, and one huge object doesn't make later ones huge.
 
 import random
 import shapes { Heap, Name, Object, Value, default_deletion_limit }
+import ./helpers { build, fill, put, remove }
+
+// Fills an object, and returns the room that it had after its first property.
+fn first_room(edit heap: Heap, object: Object, count: Int, value: Value = :int(1)) -> Int {
+  fill(edit heap, object, 1, value)
+  room = heap.room(object)
+  fill(edit heap, object, count, value)
+  room
+}
+
+// Builds objects with these numbers of properties, one after another, and returns their first
+// rooms. It frees each, so that only what the heap has learned from them is left.
+fn first_rooms(edit heap: Heap, counts: [Int], value: Value = :int(1)) -> List<Int> {
+  counts.map(count => {
+    object = heap.create()
+    room = first_room(edit heap, object, count, value)
+    heap.free(object)
+    room
+  })
+}
+
+test "once two objects have grown alike, later ones get their room at once" {
+  var heap = Heap()
+  expect first_rooms(edit heap, [20, 20, 20, 20]) == [4, 4, 20, 20]
+}
+
+test "the room follows a widening" {
+  var heap = Heap()
+  _ = first_rooms(edit heap, [8, 8, 8])
+  _ = first_rooms(edit heap, [8], :int(100_000))
+  expect first_rooms(edit heap, [8]) == [32]
+}
+
+test "the room counts a widening that came after the objects that it's learned from" {
+  var heap = Heap()
+  short = build(edit heap, [("p0", 1)])
+  _ = first_rooms(edit heap, [12, 8])
+  put(edit heap, short, "p0", :int(1 << 40))
+
+  // The smaller of those two would now take 15 bytes.
+  expect first_rooms(edit heap, [8]) == [16]
+}
+
+test "one huge object doesn't make later ones huge" {
+  var heap = Heap()
+  expect first_rooms(edit heap, [1000, 8, 8, 1000, 8, 8]) == [4, 4, 8, 8, 8, 8]
+}
+
+test "a huge object is forgotten once smaller ones have followed it" {
+  var heap = Heap()
+  _ = first_rooms(edit heap, [1000, 8, 8, 8, 1000, 1])
+  object = heap.create()
+  fill(edit heap, object, 8)
+  expect heap.room(object) == 8
+}
+
+test "when objects get smaller, only the first of them gets too much room" {
+  var heap = Heap()
+  expect first_rooms(edit heap, [64, 64, 64, 8, 8]) == [4, 4, 64, 64, 8]
+}
+
+test "objects that start differently learn apart, even when they're built in turns" {
+  var heap = Heap(), rooms = (0, 0)
+  for _ in 0..3 {
+    (large, small) = (build(edit heap, [("a", 1)]), build(edit heap, [("b", 1)]))
+    rooms = (heap.room(large), heap.room(small))
+    for i in 1..24 {
+      put(edit heap, large, "p{i}", :nil)
+      if i < 8 { put(edit heap, small, "p{i}", :nil) }
+    }
+  }
+
+  expect rooms == (24, 8)
+}
+
+test "a huge object that's emptied by deleting and then refilled gives the next one no room" {
+  var heap = Heap(deletion_limit: 255)
+  names = List.filled_by(100, i => heap.name("p{i}"))
+  (huge, small) = (heap.create(), heap.create())
+  for name in names { heap.set(huge, name, :float(0.1)) }
+  for name in names { heap.delete(huge, name) }
+  for name in names { heap.set(huge, name, :float(0.1)) }
+  heap.set(small, names[0], :float(0.1))
+  expect heap.room(small) == 8
+}
+
+// Returns a weak object that has had one property, and lost it.
+fn emptied_object(edit heap: Heap, is_by_collecting: Bool) -> Object {
+  (object, temporary) = (heap.create(), heap.name("temporary"))
+  heap.make_weak(object)
+  heap.set(object, temporary, :object(heap.create()))
+  if is_by_collecting { heap.collect([:object(object)]) } else { heap.delete(object, temporary) }
+  object
+}
+
+test "an object that has lost a property grows in steps, and nothing more is learned from it" {
+  var heap = Heap()
+  is_by_collecting = each(false, true)
+  for expected in [4, 4, 20, 20] {
+    for _ in 0..3 {
+      loser = emptied_object(edit heap, is_by_collecting)
+      expect first_room(edit heap, loser, 20) <= 8
+    }
+
+    object = heap.create()
+    expect first_room(edit heap, object, 20) == expected
+  }
+}
+
+test "objects that lose nothing get their room at once, even weak ones in a loser's slot" {
+  var heap = Heap()
+  is_by_collecting = each(false, true)
+  for expected in [4, 4, 20, 20] {
+    loser = emptied_object(edit heap, is_by_collecting)
+    heap.free(loser)
+    object = heap.create()
+    expect object.index == loser.index
+
+    heap.make_weak(object)
+    heap.collect([:object(object)])
+    expect remove(edit heap, object, "p0") is none
+    expect first_room(edit heap, object, 20) == expected
+  }
+}
+
+// The rest try generated histories.
 
 const name_count = 200
 
@@ -180,61 +306,5 @@ test "whenever an object needs room, it's for the smaller of the last two that s
     }
 
     built.push(names)
-  }
-}
-
-test "a huge object that's emptied by deleting and then refilled gives the next one no room" {
-  var heap = Heap(deletion_limit: 255)
-  names = List.filled_by(100, i => heap.name("p{i}"))
-  (huge, small) = (heap.create(), heap.create())
-  for name in names { heap.set(huge, name, :float(0.1)) }
-  for name in names { heap.delete(huge, name) }
-  for name in names { heap.set(huge, name, :float(0.1)) }
-  heap.set(small, names[0], :float(0.1))
-  expect heap.room(small) == 8
-}
-
-// Gives an object 20 fields of one byte, and returns its room after the first.
-fn World.first_room(edit self, object: Object) -> Int {
-  @heap.set(object, @names[0], :int(1))
-  room = @heap.room(object)
-  for name in @names[1..20] { @heap.set(object, name, :int(1)) }
-  room
-}
-
-// Returns a weak object that has had one property, and lost it.
-fn World.emptied_object(edit self, is_by_collecting: Bool) -> Object {
-  (object, temporary) = (@heap.create(), @heap.name("temporary"))
-  @heap.make_weak(object)
-  @heap.set(object, temporary, :object(@heap.create()))
-  if is_by_collecting { @heap.collect([:object(object)]) } else { @heap.delete(object, temporary) }
-  object
-}
-
-test "an object that has lost a property grows in steps, and nothing more is learned from it" {
-  var world = World(0)
-  is_by_collecting = each(false, true)
-  for expected in [4, 4, 20, 20] {
-    for _ in 0..3 {
-      expect world.first_room(world.emptied_object(is_by_collecting)) <= 8
-    }
-
-    expect world.first_room(world.heap.create()) == expected
-  }
-}
-
-test "objects that lose nothing get their room at once, even weak ones in a loser's slot" {
-  var world = World(0)
-  is_by_collecting = each(false, true)
-  for expected in [4, 4, 20, 20] {
-    loser = world.emptied_object(is_by_collecting)
-    world.heap.free(loser)
-    object = world.heap.create()
-    expect object.index == loser.index
-
-    world.heap.make_weak(object)
-    world.heap.collect([:object(object)])
-    world.heap.delete(object, world.names[0])
-    expect world.first_room(object) == expected
   }
 }
