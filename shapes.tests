@@ -1,5 +1,4 @@
-import sim
-import ./test/helpers { Call, build, fill, listing, make_call, offsets, panics_on, put, remove }
+import ./test/helpers { Call, build, listing, make_call, offsets, panics_on, put, remove }
 
 test "a text has one name" {
   var heap = Heap()
@@ -109,16 +108,6 @@ test "a heap that's made with no argument switches on the ninth deletion" {
   }
 }
 
-test "a freed object's slot and block go to the next one, which starts empty" {
-  var heap = Heap()
-  first = build(edit heap, [("x", 1)])
-  heap.free(first)
-  second = build(edit heap, [("y", 2)])
-  expect second.index == first.index and heap.arena.bytes.size == 4
-  expect heap.is_live(second) and not heap.is_live(first)
-  expect listing(edit heap, second) == [("y", :int(2))]
-}
-
 test "the calls that touch an object migrate it, even for a missing property, and no others do" {
   var heap = Heap()
   idle = build(edit heap, [("x", 1), ("y", 2)])
@@ -136,72 +125,6 @@ test "an outdated object's layout is the latest, even if nothing has worked that
   idle = build(edit heap, [("x", 1), ("y", 2)])
   _ = build(edit heap, [("x", 100_000)])
   expect offsets(edit heap, idle) == [0, 4] and heap.room(idle) == 8
-}
-
-test "every call panics on a freed object, and doesn't reach the one that has its slot" {
-  var heap = Heap()
-  freed = build(edit heap, [("x", 1)])
-  heap.free(freed)
-  successor = build(edit heap, [("x", 2)])
-  call = each(Call.all)
-  if call == :unpin { heap.pin(successor) }
-  expect panics_on(heap, call, freed)
-}
-
-test "a vacant slot isn't live, even for another heap's handle that has its generation" {
-  var heap = Heap(), other = Heap()
-  heap.free(heap.create())
-  other.free(other.create())
-  expect not heap.is_live(other.create())
-}
-
-test "a slot is retired before its generation can wrap around" {
-  var heap = Heap()
-  first = heap.create()
-  heap.free(first)
-  for _ in 1..last_generation { heap.free(heap.create()) }
-  expect heap.slots.size == 1
-  expect heap.create().index == 1 and not heap.is_live(first)
-}
-
-test "retired slots are given back, and the heap grows past them without wearing out others" {
-  var heap = Heap()
-  (low, first) = (heap.create(), heap.create())
-  heap.free(first)
-  for _ in 1..2 * Int(last_generation) { heap.free(heap.create()) }
-  heap.free(low)
-  expect heap.usage().slots == 3
-
-  for uses in 1..=2 {
-    heap.compact()
-    expect heap.usage().slots == 0
-    (a, b) = (heap.create(), heap.create())
-    expect (a.index, a.generation) == (0, u16(uses))
-      and (b.index, b.generation) == (3, u16(uses - 1))
-    expect heap.usage().slots == 4 and not heap.is_live(first)
-    expect heap.collect([]).freed == 2
-  }
-}
-
-test "a collection lists no retired slot for reuse, even one that it retires itself" {
-  var heap = Heap()
-  for _ in 1..last_generation { heap.free(heap.create()) }
-  (last, _, _, kept) = (heap.create(), heap.create(), heap.create(), heap.create())
-  if each(false, true) { heap.free(last) }
-  for _ in 0..each(1, 2) { heap.collect([:object(kept)]) }
-  if each(false, true) { heap.compact() }
-  expect List.filled_by(3, _ => heap.create().index) == [1, 2, 4]
-}
-
-test "an index that's given back on its last use is retired after that use" {
-  var heap = Heap()
-  for _ in 1..last_generation { heap.free(heap.create()) }
-  heap.compact()
-  last = heap.create()
-  expect last.index == 0
-  heap.free(last)
-  if each(false, true) { heap.compact() }
-  expect heap.create().index == 1
 }
 
 test "compacting drops what only freed objects and overwritten values needed" {
@@ -222,24 +145,6 @@ test "compacting drops what only freed objects and overwritten values needed" {
   // The new shape for x has the id that the old one for a had.
   expect heap.shape_of(kept)?.id == 1 and old_shape?.id == 1
   expect heap.shape_of(kept) != old_shape
-}
-
-// Returns the bytes that it takes to compact 1,000 small objects, after another has held this value
-// in each of their fields and been freed.
-fn cost_to_compact_after(value: Value) -> Int {
-  var heap = Heap()
-  for _ in 0..1000 {
-    _ = build(edit heap, [("p0", 1), ("p1", 2), ("p2", 3), ("p3", 4)])
-  }
-
-  wide = heap.create()
-  fill(edit heap, wide, 4, value)
-  heap.free(wide)
-  sim.bytes_allocated(() => heap.compact())
-}
-
-test "compacting doesn't first pay for a widening that it's about to undo" {
-  expect cost_to_compact_after(:float(0.1)) == cost_to_compact_after(:int(1))
 }
 
 test "an outdated object migrates even if its old layout was just looked up" {

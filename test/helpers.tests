@@ -4,6 +4,10 @@ import shapes { Heap, Name, Object, Value }
 import sim
 import tasks
 
+pub fn create_many(edit heap: Heap, count: Int) -> List<Object> {
+  List.filled_by(count, _ => heap.create())
+}
+
 // Creates an object with integer properties.
 pub fn build(edit heap: Heap, properties: [(Str, Int)]) -> Object {
   object = heap.create()

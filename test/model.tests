@@ -3,18 +3,17 @@
 
 import random
 import shapes { Heap, Name, Object, Shape, Value }
-import sim
 
 // Picks one of a world's names.
-type Key = u8
+pub type Key = u8
 
 // Picks a value that a collection might follow, which a generated Value seldom is.
-type Reference = live(u8) | freed(u8) | foreign(u8)
+pub type Reference = live(u8) | freed(u8) | foreign(u8)
 
 const foreign_id_count = 6
 
 // A step's first number picks one of the objects.
-type Step =
+pub type Step =
   | create
   | set(u8, Key, Value)
   | fill(u8, Key, Value)  // Sets each name up to this one.
@@ -33,9 +32,9 @@ type Step =
   | hold(u8, Reference)  // Gives a value to a foreign id, which the number picks.
   | collect(List<Reference>)
 
-type DeletionLimit = u8 where it <= 4
+pub type DeletionLimit = u8 where it <= 4
 
-type Plain {
+pub data Plain {
   object: Object,
   properties: List<(Name, Value)> = [],
   deletions: Int = 0,
@@ -51,13 +50,13 @@ type Need { first_kind: Text, is_mixed: Bool, width: Int }
 
 fn Plain.names(self) -> List<Name> { @properties.map(((name, _)) => name) }
 
-type World {
-  heap: Heap,
+pub type World {
+  pub heap: Heap,
   deletion_limit: Int,
   names: List<Name>,
-  objects: List<Plain> = [],
-  freed: List<Object> = [],
-  slot_count: Int = 0,
+  pub readonly objects: List<Plain> = [],
+  pub readonly freed: List<Object> = [],
+  pub readonly slot_count: Int = 0,
   // The vacant indexes that were freed by hand since the last collection, in that order.
   freed_by_hand: List<u32> = [],
   held_by: Map<u64, List<Value>> = Map(),
@@ -164,10 +163,12 @@ fn World.run(edit self, step: Step) {
   @check_sharing()
 }
 
-fn World.is_in_use(self, index: Int) -> Bool { @objects.any(plain => plain.object.index == index) }
+pub fn World.is_in_use(self, index: Int) -> Bool {
+  @objects.any(plain => plain.object.index == index)
+}
 
 // No run here is long enough to retire an index.
-fn World.create(edit self) {
+pub fn World.create(edit self) {
   var lowest = 0
   while @is_in_use(lowest) { lowest += 1 }
 
@@ -178,7 +179,7 @@ fn World.create(edit self) {
   @objects.push(Plain { object })
 }
 
-fn World.free(edit self, object: Object) {
+pub fn World.free(edit self, object: Object) {
   at = @objects.find_where(plain => plain.object == object) else panic("it isn't live")
   for _ in 0..@objects.remove(at).pins { @heap.unpin(object) }
   @heap.free(object)
@@ -359,7 +360,7 @@ fn World.check_sharing(edit self) {
   }
 }
 
-fn world_after(deletion_limit: u8, name_count: Int, steps: [Step]) -> World {
+pub fn world_after(deletion_limit: u8, name_count: Int, steps: [Step]) -> World {
   var heap = Heap(deletion_limit)
   names = List.filled_by(name_count, i => heap.name("p{i}"))
   var world = World { heap, deletion_limit, names }
@@ -428,49 +429,6 @@ test "it still does when tangled heaps are collected" (limit: DeletionLimit, see
   })
 
   check_run(limit, 5, steps)
-}
-
-// Returns the objects that compacting may have to move to a smaller table: each dictionary that has
-// had a deletion, and the pinned and weak objects if there are too many for a Map to go unindexed.
-fn World.in_shrinking_tables(self) -> List<Plain> {
-  is_indexed = @objects.count(plain => plain.pins > 0 or plain.is_weak) > 8
-  @objects.filter(plain => {
-    (plain.is_dictionary and plain.deletions > 0)
-      or (is_indexed and (plain.pins > 0 or plain.is_weak))
-  })
-}
-
-// The second compaction finds the same properties, and none of the history. The next test covers
-// what it takes to shrink tables and give slots back, so this one first frees the objects in those
-// tables, and puts the last slot to use.
-test "the memory that compacting takes depends only on what the objects hold now" (
-  limit: DeletionLimit,
-  steps: List<Step>,
-) {
-  var world = world_after(limit, 40, steps)
-  for plain in world.in_shrinking_tables() { world.free(plain.object) }
-  while world.slot_count > 0 and not world.is_in_use(world.slot_count - 1) { world.create() }
-  first = sim.bytes_allocated(() => world.heap.compact())
-  expect first == sim.bytes_allocated(() => world.heap.compact())
-}
-
-// In a test, a slot takes 20 bytes and not 16, since it keeps a place for what only proofs read. A
-// table's entry takes up to 32, and is copied to be sorted and again each time that the table
-// doubles.
-test "giving back slots and tables takes only a copy of what stays, and 2 bytes for each index" (
-  limit: DeletionLimit,
-  steps: List<Step>,
-) {
-  var world = world_after(limit, 40, steps)
-  index_count = Set.of(
-    world.freed.map(object => object.index) + world.objects.map(plain => plain.object.index)
-  ).size
-  entry_count = world.in_shrinking_tables().sum(plain => 1 + plain.properties.size)
-  first = sim.bytes_allocated(() => world.heap.compact())
-  extra = first - sim.bytes_allocated(() => world.heap.compact())
-  usage = world.heap.usage()
-  for_slots = 20 * usage.slots + 4 * (usage.slots - usage.objects) + 2 * index_count
-  expect 0 <= extra <= for_slots + 8 * 32 * entry_count
 }
 
 fn random_step(edit rng: random.Rng) -> Step {

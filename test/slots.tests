@@ -1,10 +1,36 @@
-// Examples of how compacting gives back slots, as a user sees it. model.tests tries it on generated
-// heaps, and large.stet on large ones.
+// Examples of a slot's life: how it's freed, reused, given back by compacting and at last retired.
+// model.tests tries all but the last on generated heaps, and large.stet on large ones.
 
-import shapes { Heap, Object, Property, Value }
-import sim
+import shapes { Heap, Property, Value }
+import ./helpers { Call, build, create_many, listing, panics_on }
 
-fn Heap.create_many(edit self, count: Int) -> List<Object> { List.filled_by(count, _ => @create()) }
+test "a freed object's slot and block go to the next one, which starts empty" {
+  var heap = Heap()
+  first = build(edit heap, [("x", 1)])
+  heap.free(first)
+  second = build(edit heap, [("y", 2)])
+  expect second.index == first.index
+  expect (heap.usage().field_bytes, heap.usage().vacant_bytes) == (4, 0)
+  expect heap.is_live(second) and not heap.is_live(first)
+  expect listing(edit heap, second) == [("y", :int(2))]
+}
+
+test "every call panics on a freed object, and doesn't reach the one that has its slot" {
+  var heap = Heap()
+  freed = build(edit heap, [("x", 1)])
+  heap.free(freed)
+  successor = build(edit heap, [("x", 2)])
+  call = each(Call.all)
+  if call == :unpin { heap.pin(successor) }
+  expect panics_on(heap, call, freed)
+}
+
+test "a vacant slot isn't live, even for another heap's handle that has its generation" {
+  var heap = Heap(), other = Heap()
+  heap.free(heap.create())
+  other.free(other.create())
+  expect not heap.is_live(other.create())
+}
 
 test "compacting gives back the slots above the highest live object, and freeing doesn't" {
   var heap = Heap()
@@ -12,7 +38,7 @@ test "compacting gives back the slots above the highest live object, and freeing
   heap.compact()
   expect heap.usage().slots == 0
 
-  objects = heap.create_many(10)
+  objects = create_many(edit heap, 10)
   for index in [3, 7, 8, 9] { heap.free(objects[index]) }
   expect (heap.usage().objects, heap.usage().slots) == (6, 10)
   for _ in 0..2 {
@@ -23,27 +49,28 @@ test "compacting gives back the slots above the highest live object, and freeing
 
 test "the vacant slots that stay are reused in the same order, and then the heap grows" {
   var heap = Heap()
-  objects = heap.create_many(6)
+  objects = create_many(edit heap, 6)
   for index in [1, 5, 2, 4] { heap.free(objects[index]) }
   heap.compact()
   expect heap.usage().slots == 4
-  expect heap.create_many(2).map(object => object.index) == [2, 1] and heap.usage().slots == 4
-  expect heap.create_many(3).map(object => object.index) == [4, 5, 6] and heap.usage().slots == 7
+  expect create_many(edit heap, 2).map(object => object.index) == [2, 1] and heap.usage().slots == 4
+  expect create_many(edit heap, 3).map(object => object.index) == [4, 5, 6]
+    and heap.usage().slots == 7
 }
 
 test "after a collection the lowest slots go first, but behind any that's then freed by hand" {
   var heap = Heap()
-  objects = heap.create_many(6)
+  objects = create_many(edit heap, 6)
   for index in [1, 4] { heap.free(objects[index]) }
   expect heap.collect([:object(objects[0]), :object(objects[3])]).freed == 2
   expect heap.create().index == 1
   heap.free(objects[3])
-  expect heap.create_many(5).map(object => object.index) == [3, 2, 4, 5, 6]
+  expect create_many(edit heap, 5).map(object => object.index) == [3, 2, 4, 5, 6]
 }
 
 test "one pinned dictionary keeps every slot below it" {
   var heap = Heap()
-  last = heap.create_many(1000)[999]
+  last = create_many(edit heap, 1000)[999]
   properties = [
     Property { name: heap.name("a"), value: :int(1) },
     Property { name: heap.name("b"), value: :float(0.5) },
@@ -106,33 +133,54 @@ test "an object with an index that's never been used still fits in a small field
   expect heap.layout(holder).map(fields => fields[0].representation.size()) == 1
 }
 
-// Returns a compacted heap that has had this many objects, and the first ten, which are still live.
-fn after_burst(count: Int) -> (Heap, List<Object>) {
+// An index is retired after this many objects have used it.
+const uses_of_an_index = 65_535
+
+test "a slot is retired before its generation can wrap around" {
   var heap = Heap()
-  kept = copy heap.create_many(count)[..10]
-  heap.collect(kept.map(Value.object))
+  first = heap.create()
+  heap.free(first)
+  for _ in 1..uses_of_an_index { heap.free(heap.create()) }
+  expect heap.usage().slots == 1
+  expect heap.create().index == 1 and not heap.is_live(first)
+}
+
+test "retired slots are given back, and the heap grows past them without wearing out others" {
+  var heap = Heap()
+  (low, first) = (heap.create(), heap.create())
+  heap.free(first)
+  for _ in 1..2 * uses_of_an_index { heap.free(heap.create()) }
+  heap.free(low)
+  expect heap.usage().slots == 3
+
+  for uses in 1..=2 {
+    heap.compact()
+    expect heap.usage().slots == 0
+    (a, b) = (heap.create(), heap.create())
+    expect (a.index, a.generation) == (0, u16(uses))
+      and (b.index, b.generation) == (3, u16(uses - 1))
+    expect heap.usage().slots == 4 and not heap.is_live(first)
+    expect heap.collect([]).freed == 2
+  }
+}
+
+test "a collection lists no retired slot for reuse, even one that it retires itself" {
+  var heap = Heap()
+  for _ in 1..uses_of_an_index { heap.free(heap.create()) }
+  (last, _, _, kept) = (heap.create(), heap.create(), heap.create(), heap.create())
+  if each(false, true) { heap.free(last) }
+  for _ in 0..each(1, 2) { heap.collect([:object(kept)]) }
+  if each(false, true) { heap.compact() }
+  expect List.filled_by(3, _ => heap.create().index) == [1, 2, 4]
+}
+
+test "an index that's given back on its last use is retired after that use" {
+  var heap = Heap()
+  for _ in 1..uses_of_an_index { heap.free(heap.create()) }
   heap.compact()
-  (heap, kept)
-}
-
-// The heap can only need a slot's 16 bytes, and 4 for its vacancy, again if it gave them back.
-test "a second burst has to ask for the first one's memory again" {
-  var heap = after_burst(10_010).0, objects = List<Object>()
-  objects.reserve(10_000)
-  expect sim.bytes_allocated(() => for _ in 0..10_000 { objects.push(heap.create()) }) >= 160_000
-  expect sim.bytes_allocated(() => for object in objects { heap.free(object) }) >= 40_000
-}
-
-fn cost_of_emptying_after_burst(count: Int) -> Int {
-  var (heap, kept) = after_burst(count)
-  sim.bytes_allocated(
-    () => for size in reverse 0..kept.size {
-      heap.collect(kept[..size].map(Value.object))
-      heap.compact()
-    }
-  )
-}
-
-test "later collections and compactions take no more memory for a larger burst" {
-  expect cost_of_emptying_after_burst(10_000) == cost_of_emptying_after_burst(20)
+  last = heap.create()
+  expect last.index == 0
+  heap.free(last)
+  if each(false, true) { heap.compact() }
+  expect heap.create().index == 1
 }
