@@ -146,6 +146,22 @@ test "a weak object that loses a property may outdate others, and one that loses
     and listing(edit heap, idle) == [("x", :int(1))]
 }
 
+test "weak objects lose their properties in the order of their indexes, and not of the roots" {
+  var heap = Heap()
+  (a, b, c) = (heap.create(), heap.create(), heap.create())
+  (a_x, b_x) = each((1, 1000), (1000, 1))
+  for object in [a, b] { heap.make_weak(object) }
+  for (object, text, x) in [(a, "u", a_x), (b, "v", b_x)] {
+    put(edit heap, object, text, :object(c))
+    put(edit heap, object, "x", :int(x))
+  }
+
+  expect heap.collect([:object(b), :object(a)]).freed == 1
+  expect heap.shape_of(a) is not none and heap.shape_of(a) == heap.shape_of(b)
+  expect heap.is_outdated(a) == (b_x == 1000) and not heap.is_outdated(b)
+  expect listing(edit heap, a) == [("x", :int(a_x))] and listing(edit heap, b) == [("x", :int(b_x))]
+}
+
 test "a weak object keeps its foreign ids only while it's reachable, and its successor isn't weak" {
   var heap = Heap()
   w = heap.create()

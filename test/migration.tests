@@ -1,8 +1,38 @@
-// Examples of how fields widen, and how outdated objects migrate. time.tests counts what that
-// costs.
+// Examples of how wide fields are, how they widen and how outdated objects migrate. time.tests
+// counts what that costs.
 
-import shapes { Heap, Property, Value }
-import ./helpers { Call, build, listing, make_call, offsets, put }
+import shapes { Heap, Object, Property, Value }
+import ./helpers { Call, build, create_many, fill, listing, make_call, offsets, put }
+
+fn field_sizes(edit heap: Heap, object: Object) -> List<Int> {
+  (heap.layout(object) else panic("it has no shape")).map(field => field.representation.size())
+}
+
+test "a foreign id takes the bytes that an unsigned number would" {
+  var heap = Heap()
+  object = heap.create()
+  ids: List<u64> = [255, 256, 65_535, 65_536, (1 << 32) - 1, 1 << 32]
+  for i, id in ids { put(edit heap, object, "p{i}", :foreign(id)) }
+  expect field_sizes(edit heap, object) == [1, 2, 2, 4, 4, 8] and heap.room(object) == 24
+  for i, id in ids {
+    name = heap.name("p{i}")
+    expect heap.get(object, name) == Value.foreign(id)
+  }
+}
+
+test "a symbol or an object takes the bytes of its index, unless that index was used before" {
+  var heap = Heap()
+  names = List.filled_by(257, i => heap.name("p{i}"))
+  objects = create_many(edit heap, 257)
+  heap.free(objects[1])
+  successor = heap.create()
+  expect successor.index == 1
+
+  values = [names[255], names[256]].map(Value.symbol)
+    + [objects[255], objects[256], successor].map(Value.object)
+  for i, value in values { heap.set(objects[0], names[i], value) }
+  expect field_sizes(edit heap, objects[0]) == [1, 2, 1, 2, 8]
+}
 
 test "a wider value outdates other objects, which migrate when they're touched" {
   var heap = Heap()
@@ -90,4 +120,20 @@ test "fields that lie more than 64 KiB into an object are read, written and migr
   expect heap.is_outdated(object)
   expect heap.properties(object)
     == List.filled_by(8300, i => Property { name: names[i], value: :int(-i) })
+}
+
+test "compacting migrates every outdated object, and narrows the fields once it can" {
+  var heap = Heap()
+  objects = create_many(edit heap, 3)
+  for object in objects { fill(edit heap, object, 8) }
+  fill(edit heap, objects[0], 8, :float(0.1))
+  expect objects.map(object => heap.room(object)) == [80, 8, 8]
+
+  heap.compact()
+  expect objects.map(object => heap.room(object)) == [80, 80, 80]
+  expect heap.usage().field_bytes == 240
+
+  heap.free(objects[0])
+  heap.compact()
+  expect objects[1..].map(object => heap.room(object)) == [8, 8]
 }

@@ -80,6 +80,19 @@ test "a heap that's made with no argument switches on the ninth deletion" {
   }
 }
 
+test "a dictionary keeps its order when compacting shrinks it" {
+  var heap = Heap()
+  object = heap.create()
+  heap.make_dictionary(object)
+  for i, text in ["a", "b", "c", "d", "e"] { put(edit heap, object, text, :int(i + 1)) }
+  for text in ["a", "b", "d"] { _ = remove(edit heap, object, text) }
+  heap.compact()
+  put(edit heap, object, "a", :int(6))
+  put(edit heap, object, "c", :int(7))
+  expect listing(edit heap, object) == [("c", :int(7)), ("e", :int(5)), ("a", :int(6))]
+  expect heap.layout(object) is none and heap.room(object) == 0
+}
+
 test "names that compete for a place in the cache keep their own values" {
   var heap = Heap()
   names = List.filled_by(2500, i => heap.name("p{i}"))

@@ -3,7 +3,7 @@
 
 import random
 import shapes { Heap, Name, Object, Value, default_deletion_limit }
-import ./helpers { build, fill, put, remove }
+import ./helpers { build, create_many, fill, put, remove }
 
 // Fills an object, and returns the room that it had after its first property.
 fn first_room(edit heap: Heap, object: Object, count: Int, value: Value = :int(1)) -> Int {
@@ -27,6 +27,13 @@ fn first_rooms(edit heap: Heap, counts: [Int], value: Value = :int(1)) -> List<I
 test "once two objects have grown alike, later ones get their room at once" {
   var heap = Heap()
   expect first_rooms(edit heap, [20, 20, 20, 20]) == [4, 4, 20, 20]
+}
+
+test "compacting forgets what was learned" {
+  var heap = Heap()
+  for object in create_many(edit heap, 2) { fill(edit heap, object, 20) }
+  heap.compact()
+  expect first_rooms(edit heap, [20, 20, 20]) == [4, 4, 20]
 }
 
 test "the room follows a widening" {
@@ -62,6 +69,19 @@ test "a huge object is forgotten once smaller ones have followed it" {
 test "when objects get smaller, only the first of them gets too much room" {
   var heap = Heap()
   expect first_rooms(edit heap, [64, 64, 64, 8, 8]) == [4, 4, 64, 64, 8]
+}
+
+test "two large objects in a row give their room to a small one, until compacting" {
+  var heap = Heap()
+  objects = [1000, 1000, 1, 1, 1, 8].map(count => {
+    object = heap.create()
+    fill(edit heap, object, count)
+    object
+  })
+
+  expect objects.map(object => heap.room(object)) == [1024, 1024, 1024, 4, 4, 1024]
+  heap.compact()
+  expect objects.map(object => heap.room(object)) == [1024, 1024, 4, 4, 4, 8]
 }
 
 test "objects that start differently learn apart, even when they're built in turns" {
@@ -110,6 +130,16 @@ test "an object that has lost a property grows in steps, and nothing more is lea
     object = heap.create()
     expect first_room(edit heap, object, 20) == expected
   }
+}
+
+test "an object that has lost a property still grows in steps after a pin and a compaction" {
+  var heap = Heap()
+  loser = emptied_object(edit heap, each(false, true))
+  heap.pin(loser)
+  heap.unpin(loser)
+  heap.compact()
+  expect create_many(edit heap, 3).map(object => first_room(edit heap, object, 20)) == [4, 4, 20]
+  expect first_room(edit heap, loser, 1) == 4
 }
 
 test "objects that lose nothing get their room at once, even weak ones in a loser's slot" {
