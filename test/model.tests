@@ -1,5 +1,5 @@
 // Compares the package, as its users see it, with plain lists of names and values. The model is
-// written from SPEC.md and NOTES.md, and calls none of the package's code.
+// written from SPEC.md, README.md and NOTES.md, and calls none of the package's code.
 
 import random
 import shapes { Heap, Name, Object, Shape, Value }
@@ -11,6 +11,8 @@ pub type Key = u8
 pub type Reference = live(u8) | freed(u8) | foreign(u8)
 
 const foreign_id_count = 6
+
+fn foreign_id(pick: u8) -> u64 { pick % foreign_id_count }
 
 // A step's first number picks one of the objects.
 pub type Step =
@@ -90,14 +92,17 @@ fn needs(value: Value) -> (Str, Int) {
 
 fn fits_unsigned(n: u64) -> [Bool; 3] { [n < 1 << 8, n < 1 << 16, n < 1 << 32] }
 
+// Returns the position of the object that a step's number picks.
+fn World.at(self, pick: u8) -> Int { Int(pick) % @objects.size }
+
 fn World.name(self, key: Key) -> Name { @names[Int(key) % @names.size] }
 
 fn World.value(self, reference: Reference) -> Value {
   match reference {
-    :live(pick) => :object(@objects[Int(pick) % @objects.size].object)
+    :live(pick) => :object(@objects[@at(pick)].object)
     :freed(_) if @freed.is_empty() => :nil
     :freed(pick) => :object(@freed[Int(pick) % @freed.size])
-    :foreign(pick) => :foreign(pick % foreign_id_count)
+    :foreign(pick) => :foreign(foreign_id(pick))
   }
 }
 
@@ -105,62 +110,23 @@ fn World.run(edit self, step: Step) {
   if @objects.is_empty() { @create() }
   match step {
     :create => @create()
-    :set(pick, key, value) => @set(Int(pick) % @objects.size, @name(key), value)
-    :fill(pick, last, value) => for key in 0..=Int(last) % @names.size {
-      @set(Int(pick) % @objects.size, @names[key], value)
-    }
-    :clone(pick) => {
-      properties = @objects[Int(pick) % @objects.size].properties
-      @create()
-      for (name, value) in properties { @set(@objects.size - 1, name, value) }
-    }
-    :get(pick, key) => @check_get(Int(pick) % @objects.size, @name(key))
-    :layout(pick) => @check_layout(Int(pick) % @objects.size)
-    :list(pick) => @check_object(Int(pick) % @objects.size)
-    :delete(pick, key) => @delete(Int(pick) % @objects.size, @name(key))
+    :set(pick, key, value) => @set(@at(pick), @name(key), value)
+    :fill(pick, last, value) => @fill(@at(pick), last, value)
+    :clone(pick) => @clone(@at(pick))
+    :get(pick, key) => @check_get(@at(pick), @name(key))
+    :list(pick) => @check_object(@at(pick))
+    :layout(pick) => @check_layout(@at(pick))
+    :delete(pick, key) => @delete(@at(pick), @name(key))
+    :make_dictionary(pick) => @make_dictionary(@at(pick))
+    :free(pick) => @free(@objects[@at(pick)].object)
     :compact => @compact()
-    :free(pick) => @free(@objects[Int(pick) % @objects.size].object)
-    :make_dictionary(pick) => {
-      edit plain = @objects[Int(pick) % @objects.size]
-      @heap.make_dictionary(plain.object)
-      plain.is_dictionary = true
-      plain.is_outdated = false
-    }
-    :pin(pick) => {
-      edit plain = @objects[Int(pick) % @objects.size]
-      @heap.pin(plain.object)
-      plain.pins += 1
-    }
-    :unpin(pick) => {
-      edit plain = @objects[Int(pick) % @objects.size]
-      if plain.pins > 0 {
-        @heap.unpin(plain.object)
-        plain.pins -= 1
-      }
-    }
-    :make_weak(pick) => {
-      edit plain = @objects[Int(pick) % @objects.size]
-      @heap.make_weak(plain.object)
-      plain.is_weak = true
-    }
-    :link(pick, key, held) => @set(Int(pick) % @objects.size, @name(key), @value(held))
-    :hold(pick, held) => {
-      value = @value(held)
-      @held_by.get_or_insert(pick % foreign_id_count, []).push(value)
-    }
+    :pin(pick) => @pin(@at(pick))
+    :unpin(pick) => @unpin_if_pinned(@at(pick))
+    :make_weak(pick) => @make_weak(@at(pick))
+    :link(pick, key, held) => @set(@at(pick), @name(key), @value(held))
+    :hold(pick, held) => @hold(foreign_id(pick), @value(held))
     :collect(roots) => @collect(roots.map(root => @value(root)))
   }
-
-  expect @objects.all(plain => @heap.is_live(plain.object))
-  expect @objects.all(plain => @heap.is_outdated(plain.object) == plain.is_outdated)
-  expect @objects.all(plain => @heap.is_pinned(plain.object) == (plain.pins > 0))
-  expect @objects.all(plain => @heap.is_weak(plain.object) == plain.is_weak)
-  expect not @freed.any(object => @heap.is_live(object))
-  usage = @heap.usage()
-  expect usage.objects == @objects.size and usage.slots == @slot_count
-  expect usage.dictionaries == @objects.count(plain => plain.is_dictionary)
-  expect usage.field_bytes == @objects.sum(plain => @heap.room(plain.object))
-  @check_sharing()
 }
 
 pub fn World.is_in_use(self, index: Int) -> Bool {
@@ -198,6 +164,16 @@ fn World.set(edit self, at: Int, name: Name, value: Value) {
   @note_given(at, position)
 }
 
+fn World.fill(edit self, at: Int, last: Key, value: Value) {
+  for key in 0..=Int(last) % @names.size { @set(at, @names[key], value) }
+}
+
+fn World.clone(edit self, at: Int) {
+  properties = @objects[at].properties
+  @create()
+  for (name, value) in properties { @set(@objects.size - 1, name, value) }
+}
+
 fn World.delete(edit self, at: Int, name: Name) {
   edit plain = @objects[at]
   found = @heap.delete(plain.object, name)
@@ -212,6 +188,34 @@ fn World.delete(edit self, at: Int, name: Name) {
   if plain.deletions > @deletion_limit { plain.is_dictionary = true }
   for later in position..@objects[at].properties.size { @note_given(at, later) }
 }
+
+fn World.make_dictionary(edit self, at: Int) {
+  edit plain = @objects[at]
+  @heap.make_dictionary(plain.object)
+  plain.is_dictionary = true
+  plain.is_outdated = false
+}
+
+fn World.pin(edit self, at: Int) {
+  edit plain = @objects[at]
+  @heap.pin(plain.object)
+  plain.pins += 1
+}
+
+fn World.unpin_if_pinned(edit self, at: Int) {
+  edit plain = @objects[at]
+  if plain.pins == 0 { return }
+  @heap.unpin(plain.object)
+  plain.pins -= 1
+}
+
+fn World.make_weak(edit self, at: Int) {
+  edit plain = @objects[at]
+  @heap.make_weak(plain.object)
+  plain.is_weak = true
+}
+
+fn World.hold(edit self, id: u64, value: Value) { @held_by.get_or_insert(id, []).push(value) }
 
 fn World.compact(edit self) {
   @heap.compact()
@@ -345,7 +349,20 @@ fn World.check_layout(edit self, at: Int) {
   expect offset <= @heap.room(plain.object)
 }
 
-// This touches no object, so outdated ones stay that way.
+// Compares all that can be seen without touching an object, so outdated ones stay that way.
+fn World.check_heap(edit self) {
+  expect @objects.all(plain => @heap.is_live(plain.object))
+  expect @objects.all(plain => @heap.is_outdated(plain.object) == plain.is_outdated)
+  expect @objects.all(plain => @heap.is_pinned(plain.object) == (plain.pins > 0))
+  expect @objects.all(plain => @heap.is_weak(plain.object) == plain.is_weak)
+  expect not @freed.any(object => @heap.is_live(object))
+  usage = @heap.usage()
+  expect usage.objects == @objects.size and usage.slots == @slot_count
+  expect usage.dictionaries == @objects.count(plain => plain.is_dictionary)
+  expect usage.field_bytes == @objects.sum(plain => @heap.room(plain.object))
+  @check_sharing()
+}
+
 fn World.check_sharing(edit self) {
   for one in @objects {
     expect @heap.property_count(one.object) == one.properties.size
@@ -364,7 +381,11 @@ pub fn world_after(deletion_limit: u8, name_count: Int, steps: [Step]) -> World 
   var heap = Heap(deletion_limit)
   names = List.filled_by(name_count, i => heap.name("p{i}"))
   var world = World { heap, deletion_limit, names }
-  for step in steps { world.run(step) }
+  for step in steps {
+    world.run(step)
+    world.check_heap()
+  }
+
   world
 }
 
