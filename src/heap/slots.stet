@@ -1,6 +1,16 @@
-// One object's slot, and the reads, writes and migrations of its fields.
+// One object's slot, and the states that it can be in.
 
 part of shapes
+
+// In place of a slot's shape, this says that its address is a position in the heap's dictionaries.
+const in_dictionary = last_shape + 1
+
+// In place of a slot's shape, this says that its object has been freed.
+const vacant = last_shape + 2
+
+// A slot that reaches this generation is never used again, since starting over at 0 would revive
+// its old handles.
+const last_generation: u16 = 0xffff
 
 // Twice the size class of an object's block, plus 1 if the object is in the heap's `retentions`.
 // That's a slot's only spare bit, and it saves `free` from looking up every object there.
