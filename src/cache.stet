@@ -11,7 +11,7 @@ const index_bits = 10
 const capacity = 1 << index_bits
 
 // No slot has this for its shape.
-const no_shape: ShapeId = 0xffff_ffff
+pub const no_shape: ShapeId = 0xffff_ffff
 
 pub type Outcome =
   | present  // The shape has the field.

@@ -8,7 +8,7 @@
 // field. Each widening is numbered and logged, so an earlier layout can be worked out from its
 // version, and none has to be stored.
 
-import ./cache { Cache, Lookup }
+import ./cache { Cache, Lookup, no_shape }
 import ./fields { Representation, narrowest }
 import ./layouts { Place, have_same_names, is_orderly, lacks, size_of, suits, widens_to }
 import ./listings { has_no_name_twice }
@@ -175,7 +175,7 @@ fn Tree.extend(edit self, shape: ShapeId, name: Name, value: Encoded) -> ShapeId
 // Returns the answer to a recent `look_up` or `look_up_next`, if this layout is still the latest.
 // The shape may be one of the heap's marks, which never has an answer.
 pub inline fn Tree.recall(self, shape: ShapeId, version: Version, name: Name) -> read Lookup? {
-  proved require @is_valid() and shape != 0xffff_ffff
+  proved require @is_valid() and shape != no_shape
   claim if result is some(lookup) { @answers(shape, version, name, lookup) }
 
   proof if @cache.remembered((shape, version, name)) is some(lookup) {

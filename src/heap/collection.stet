@@ -202,7 +202,7 @@ fn Heap.free_unmarked_and_list_vacant(edit self, is_marked: [Bool]) -> Size {
       if is_marked[index] { continue }
       @free(object)
       freed += 1
-    } else if @slots[index].generation < last_generation {
+    } else if not @slots[index].is_retired() {
       @vacant_slots.push(u32(index))
     }
   }
@@ -257,7 +257,7 @@ fn Heap.remove_freed_values(edit self, object: Object) {
   if kept.size == properties.size { return }
 
   slot = @slot(object)
-  if slot.shape == in_dictionary {
+  if slot.is_dictionary() {
     @dictionary(slot) = Dictionary.of(kept)
   } else {
     @rebuild(object, kept)

@@ -33,7 +33,7 @@ fn Heap.trim_slots(edit self) {
   claim @slots.size == 0 or @slots[@slots.size - 1].shape != vacant
   claim @vacant_slots == indexes_below(old @vacant_slots, @slots.size)
 
-  kept = if @slots.find_last_where(slot => slot.shape != vacant) is some(last) {
+  kept = if @slots.find_last_where(slot => not slot.is_vacant()) is some(last) {
     last + 1
   } else {
     0
@@ -75,7 +75,7 @@ fn Heap.choose_new_shapes(self) -> (Tree, List<ShapeId>) {
     // Widening a field for this object leaves it wide enough for the earlier ones.
     invariant are_suited(new_tree, new_shapes, @slots[..index])
 
-    if slot.shape > last_shape {
+    if not slot.is_shaped() {
       new_shapes.push(root)
       continue
     }
@@ -117,7 +117,7 @@ fn Heap.move_to_new_shapes(edit self, take new_tree: Tree, new_shapes: [ShapeId]
     spec (done, tree_before, arena_before) = (@slots[..index], new_tree, new_arena)
     proof open_slot(slots[index], @tree, @arena)
     edit slot = @slots[index]
-    if slot.shape > last_shape {
+    if not slot.is_shaped() {
       proof blank_slot_is_sound(slot, new_tree, new_arena)
       continue
     }

@@ -7,7 +7,7 @@ pub fn Heap.is_outdated(self, object: Object) -> Bool {
   claim result == not @is_up_to_date(object)
 
   slot = @slot(object)
-  slot.shape != in_dictionary and slot.version != @tree.version(slot.shape)
+  slot.is_shaped() and slot.version != @tree.version(slot.shape)
 }
 
 // Migrates an object if it's outdated, and returns its slot.
