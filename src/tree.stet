@@ -48,11 +48,6 @@ type Node {
   last_widening: Version = 0,
   newest_child: ShapeId = no_child,
   next_sibling: ShapeId = no_child,
-  // Where the latest object to arrive here went next, if it has moved on. These links form a trail
-  // to the shape that it ended in, which outlasts the object and costs the object no memory.
-  trail: ShapeId = no_child,
-  // The same for the object that arrived before that one.
-  earlier_trail: ShapeId = no_child,
 }
 
 // What a field was before a widening, and the number of that field's previous one.
@@ -469,50 +464,6 @@ pub fn Tree.size_at(self, shape: ShapeId, version: Version) -> Size {
 
   proof settled_layout_is_latest(self, member, version)
   @size(member) + size
-}
-
-// Records that an object has gained a property, and so moved from a shape to one of its children.
-pub fn Tree.note_transition(edit self, from: ShapeId, to: ShapeId) {
-  proved require @is_valid()
-  claim @is_valid() and @grew_from(old self) and @has_fields_of(old self)
-
-  @nodes[from].trail = to
-  @nodes[to].earlier_trail = @nodes[to].trail
-  @nodes[to].trail = no_child
-  proof stays_linked(old self, self)
-}
-
-// Returns the room to give an object that needs a new block to enter this settled shape. That's the
-// smaller of what the last two objects here have grown to. So it follows a change of habit within
-// two objects, and ignores a single large one.
-pub fn Tree.predict_size(edit self, shape: ShapeId) -> u32 {
-  proved require @is_valid() and @is_settled(shape)
-  claim @is_valid() and @grew_from(old self) and @has_fields_of(old self)
-  claim result >= @end_of(shape)
-
-  // The two are the last to have reached each shape until they part. From there on, each is the
-  // latest on its own trail.
-  var fork = shape
-  while @nodes[fork].trail != no_child and @nodes[fork].trail == @nodes[fork].earlier_trail {
-    fork = @nodes[fork].trail
-  }
-
-  recent = @trail_end(fork, @nodes[fork].trail)
-  earlier = @trail_end(fork, @nodes[fork].earlier_trail)
-  @settle(recent)
-  @settle(earlier)
-  max(@size(shape), min(@size(recent), @size(earlier)))
-}
-
-// Returns the last shape on the trail that leaves a shape by this link.
-fn Tree.trail_end(self, shape: ShapeId, link: ShapeId) -> ShapeId {
-  var end = shape, next = link
-  while next != no_child {
-    end = next
-    next = @nodes[end].trail
-  }
-
-  end
 }
 
 // The claims above are written in these terms.

@@ -22,6 +22,7 @@ pub fn Heap.compact(edit self) {
   @shrink_tables()
   (new_tree, new_shapes) = @choose_new_shapes()
   @move_to_new_shapes(new_tree, new_shapes)
+  @trails = Trails {}
   @compactions += 1
 }
 

@@ -132,7 +132,9 @@ fn Slot.lay_out(edit self, shapes: Tree, shape: ShapeId, properties: [Property],
 // Moves an object's bytes to a larger block, unless it has this much room already.
 fn Heap.reserve(edit self, object: Object, size: u32) {
   proved require @is_live(object) and @slots[object.index].has_shape()
-  claim @only_moved(old self, object) and identical(@tree, old @tree)
+  claim @only_moved(old self, object)
+    and identical(@tree, old @tree)
+    and identical(@trails, old @trails)
   claim @slots[object.index].version == (old @slots)[object.index].version
   claim size <= @slots[object.index].block().room()
 

@@ -112,7 +112,7 @@ pub spec fn Heap.is_in_place(self, before: Heap, object: Object) -> Bool {
 
 // Whether no object has migrated, changed its shape or been outdated.
 pub spec fn Heap.touched_nothing(self, before: Heap) -> Bool {
-  identical(@tree, before.tree) and every object: Object {
+  identical(@tree, before.tree) and identical(@trails, before.trails) and every object: Object {
     if before.contents(object) is not none { @is_in_place(before, object) }
   }
 }

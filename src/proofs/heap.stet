@@ -59,9 +59,10 @@ spec fn are_listed_from(slots: [Slot], indexes: [u32], start: Int) -> Bool {
     }
 }
 
-// Whether all that has happened is that the tree grew, and this object's fields may have moved.
+// Whether all that has happened is that the tree and its trails grew, and this object's fields may
+// have moved.
 spec fn Heap.only_moved(self, before: Heap, object: Object) -> Bool {
-  identical(self, Heap { ..before, slots: @slots, tree: @tree, arena: @arena })
+  identical(self, Heap { ..before, slots: @slots, tree: @tree, trails: @trails, arena: @arena })
     and @tree.grew_from(before.tree)
     and @tree.has_fields_of(before.tree)
     and differ_only_at(before.slots, @slots, object.index)
