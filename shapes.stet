@@ -67,11 +67,7 @@ pub type Heap {
   trails: Trails = Trails {},
   arena: Arena,
   dictionaries: List<PrivateDictionary> = [],
-  // By an object's index. One that has the default has no entry, and so takes no memory here.
-  retentions: Map<u32, Retention> = Map(),
-  // The indexes of the weak objects that a collection has removed fields from. A slot has no bit to
-  // spare for this, and looking in `retentions` would slow every addition to a pinned object.
-  swept: Set<u32> = Set(),
+  retentions: Retentions = Retentions {},
   object_count: Size = 0,
   compactions: Size = 0,
 }
@@ -82,6 +78,14 @@ pub type Heap {
   claim every i, entry in @names.entry_list() { entry.value.index == i }
   claim every i in 0..@slots.size {
     @slots[i].shape <= vacant and @slots[i].deletions <= @deletion_limit
+  }
+  // Only a live, weak object is listed as having stopped learning, so no later one inherits that.
+  claim every index: u32 {
+    if @retentions.stopped_learning.has(index) {
+      index < @slots.size
+        and @slots[index].has_retention()
+        and @retentions.entries.get(index)?.is_weak == true
+    }
   }
   // No call forgets a name or renumbers one. `name` only adds them, and `dictionary` lends a place.
   claim every method except [name, dictionary] { identical(@names, old @names) }

@@ -27,5 +27,5 @@ test "an object that's no longer pinned takes no more memory than one that never
   object = heap.create()
   heap.pin(object)
   heap.unpin(object)
-  expect heap.retentions.is_empty()
+  expect heap.retentions.entries.is_empty()
 }

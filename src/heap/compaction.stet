@@ -61,7 +61,6 @@ fn Heap.shrink_tables(edit self) {
   for edit each in @dictionaries { each.dictionary.shrink() }
   @dictionaries.shrink_to_fit()
   @retentions.shrink_to_fit()
-  @swept.shrink_to_fit()
 }
 
 // Returns a tree with only the shapes that the objects need now, and each slot's shape in it.

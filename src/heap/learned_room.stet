@@ -4,6 +4,10 @@
 // costs it no memory. One that needs more room to enter a shape follows the trails of the last two
 // objects to get there, and takes the room for the smaller. So it follows a change of habit within
 // two objects, and ignores a single large one.
+//
+// An object is *learning* until it first loses a property, by a deletion or a collection. From then
+// on it leaves no trail, since it may pass through a shape again and would count as two. Nor does
+// it follow the others' trails, since it would never replace one that's too long.
 
 part of shapes
 
@@ -17,10 +21,6 @@ const nowhere = root
 type Trails { departures: List<Departures> = [] }
 
 // Makes room for the field that a lookup adds, and learns from that.
-//
-// An object that has lost a property takes no part in learning. It may pass through a shape again,
-// and would then count as two. Nor does it follow the others' trails, since it would never replace
-// one that's too long.
 inline fn Heap.prepare_to_add(edit self, object: Object, lookup: Lookup) {
   spec end = lookup.offset + lookup.representation.size()
   proved require @is_live(object) and @slots[object.index].has_shape()
@@ -30,19 +30,32 @@ inline fn Heap.prepare_to_add(edit self, object: Object, lookup: Lookup) {
   claim end <= @slots[object.index].block().room()
 
   slot = @slots[object.index]
-  has_lost = slot.deletions > 0 or (slot.has_retention() and @swept.has(object.index))
+  is_learning = @is_learning(object)
   if lookup.offset + lookup.representation.size() > slot.block().room() {
-    size = if has_lost {
-      @tree.size(lookup.next_shape)
-    } else {
+    size = if is_learning {
       @trails.predict_size(edit @tree, lookup.next_shape)
+    } else {
+      @tree.size(lookup.next_shape)
     }
 
     proof tree_grew(@slots, old @tree, @tree, @arena)
     @reserve(object, size)
   }
 
-  if not has_lost { @trails.note_transition(slot.shape, lookup.next_shape) }
+  if is_learning { @trails.note_transition(slot.shape, lookup.next_shape) }
+}
+
+// A deletion shows in the slot's count of them. A collection mustn't add to that count, and a slot
+// has no bit to spare, so it lists the object in `stopped_learning`. That object is weak, which is
+// for good, so one with no retention can't be listed there, and is spared the lookup.
+inline fn Heap.is_learning(self, object: Object) -> Bool {
+  proved require @is_live(object)
+  claim result
+    == (@slots[object.index].deletions == 0 and not @retentions.stopped_learning.has(object.index))
+
+  slot = @slots[object.index]
+  slot.deletions == 0
+    and not (slot.has_retention() and @retentions.stopped_learning.has(object.index))
 }
 
 // Records that an object has gained a property, and so moved from a shape to one of its children.

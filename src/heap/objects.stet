@@ -50,8 +50,7 @@ pub fn Heap.free(edit self, object: Object) {
   slot = @slot(object)
   if slot.has_retention() {
     if @is_pinned(object) { panic("a pinned object can't be freed") }
-    @set_retention(object, Retention {})
-    @swept.swap_remove(object.index)
+    @retentions.forget(object.index)
   }
 
   if slot.is_dictionary() {

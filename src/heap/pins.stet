@@ -4,6 +4,16 @@ part of shapes
 
 data Retention { pins: Size = 0, is_weak: Bool = false }
 
+// What the heap keeps for the few objects that are pinned or weak, by their indexes.
+type Retentions {
+  // An object that has the default has no entry, and so takes no memory here.
+  entries: Map<u32, Retention> = Map(),
+  // The weak objects that a collection has stopped from learning room (see learned_room.stet). As
+  // a flag in `entries`, this would cost a lookup there for each property that a pinned object
+  // gains.
+  stopped_learning: Set<u32> = Set(),
+}
+
 // Keeps an object from being freed. Pins count, so each needs an `unpin` of its own.
 pub fn Heap.pin(edit self, object: Object) {
   claim (old self).contents(object) is some(was)
@@ -49,18 +59,30 @@ pub fn Heap.is_weak(self, object: Object) -> Bool {
 }
 
 fn Heap.retention(self, object: Object) -> Retention {
-  if @slot(object).has_retention() { @retentions[object.index] } else { Retention {} }
+  if @slot(object).has_retention() { @retentions.entries[object.index] } else { Retention {} }
 }
 
 fn Heap.set_retention(edit self, object: Object, retention: Retention) {
   proved require @is_live(object)
+  proved require retention.is_weak or not @retentions.stopped_learning.has(object.index)
 
   is_default = retention == Retention {}
   if is_default {
-    @retentions.swap_remove(object.index)
+    @retentions.entries.swap_remove(object.index)
   } else {
-    @retentions[object.index] = retention
+    @retentions.entries[object.index] = retention
   }
 
   @slots[object.index].flag_retention(not is_default)
+}
+
+// Drops all that's kept for an object that's being freed.
+fn Retentions.forget(edit self, index: u32) {
+  @entries.swap_remove(index)
+  @stopped_learning.swap_remove(index)
+}
+
+fn Retentions.shrink_to_fit(edit self) {
+  @entries.shrink_to_fit()
+  @stopped_learning.shrink_to_fit()
 }

@@ -16,7 +16,7 @@ pub spec fn Heap.contents(self, object: Object) -> Contents? {
   slot = try @slots.get(object.index)
   if slot.generation != object.generation or slot.shape == vacant { return none }
   is_dictionary = slot.shape == in_dictionary and slot.address < @dictionaries.size
-  retention = if slot.has_retention() { @retentions.get(object.index) } else { none }
+  retention = if slot.has_retention() { @retentions.entries.get(object.index) } else { none }
   Contents {
     listing: if is_dictionary {
       @dictionaries[slot.address].dictionary.listing
