@@ -1,5 +1,6 @@
 // The harms that a user must never meet, each as a function that makes the calls a user would.
-// Their claims name only what those calls return. This file is only here for its proofs.
+// Their claims are about what those calls return, or the heap that they leave. This file is only
+// here for its proofs.
 
 import ./shapes { Heap, Name, Object, Property, Value }
 import ./src/listings
@@ -154,9 +155,9 @@ pub fn list_before_and_after(
   (before, heap.properties(object))
 }
 
-// A text always gets the same Name, and that Name gives the text back.
-pub fn name_before_and_after(edit heap: Heap, text: Str, calls: [Call]) -> (Name, Name) {
-  claim result.0 == result.1 and heap.text(result.0) == text
+// A text always gets the same Name, `find_name` finds it, and it gives the text back.
+pub fn name_before_and_after(edit heap: Heap, text: Str, calls: [Call]) -> (Name, Name?, Name) {
+  claim result.1 == result.0 and result.2 == result.0 and heap.text(result.0) == text
 
   before = heap.name(text)
   for call in calls {
@@ -165,21 +166,8 @@ pub fn name_before_and_after(edit heap: Heap, text: Str, calls: [Call]) -> (Name
     make(edit heap, call)
   }
 
-  (before, heap.name(text))
-}
-
-// Once a text has a Name, asking for it gives that Name.
-pub fn name_then_find(edit heap: Heap, text: Str, calls: [Call]) -> (Name, Name?) {
-  claim result.1 == result.0
-
-  name = heap.name(text)
-  for call in calls {
-    invariant heap.has_name(text, name)
-
-    make(edit heap, call)
-  }
-
-  (name, heap.find_name(text))
+  found = heap.find_name(text)
+  (before, found, heap.name(text))
 }
 
 // After a collection, and until one is freed by hand, a new object leaves no lower slot unused.

@@ -5,8 +5,7 @@ test "each law returns after a widening, a compaction and a reused index" {
   calls = [Call.set(other, x, :float(0.1)), :get(object, x), :compact, :create]
   expect store_then_read(edit heap, object, x, :int(7), calls) == Value.int(7)
   expect list_before_and_after(edit heap, object, calls).1 == [Property { name: x, value: :int(7) }]
-  expect name_before_and_after(edit heap, "x", [:name("y"), :compact]) == (x, x)
-  expect name_then_find(edit heap, "x", [:name("y"), :compact]).1 == x
+  expect name_before_and_after(edit heap, "x", [:name("y"), :compact]) == (x, some(x), x)
   expect not is_live_after_free(edit heap, object, [:create])
 }
 
