@@ -56,6 +56,14 @@ fn make(edit heap: Heap, call: Call) {
 
   claim if (old heap).reuses_lowest_first() and call is not :free(_) { heap.reuses_lowest_first() }
 
+  claim match call {
+    :set(object, name, value) => heap.was_set(old heap, object, name, value)
+    :delete(object, name) =>
+      identical(heap.listing_of(object), listings.after_delete((old heap).listing_of(object), name))
+    :free(object) => heap.has_expired(object)
+    else => true
+  }
+
   match call {
     :name(text) => _ = heap.name(text)
     :create => _ = heap.create()
