@@ -2,6 +2,14 @@
 //
 // A Heap owns the objects, their shapes and their properties' names. Nothing ties an Object, a Name
 // or a Shape to its heap, so use each only with the heap that it came from.
+//
+// This file has the public types, the heap's state, and the calls for names and usage. Each other
+// job has a part in src/heap/, with its public calls first and its private steps after them:
+// - objects.stet creates and frees objects, and slots.stet says what's kept for each.
+// - properties.stet reads, stores, deletes and lists their properties.
+// - migration.stet moves an object's fields, and learned_room.stet decides how much room it gets.
+// - pins.stet has pins and weakness, collection.stet collects, and compaction.stet compacts.
+// - terms.stet defines the words that the claims use.
 
 pub module
 

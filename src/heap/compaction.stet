@@ -22,7 +22,7 @@ pub fn Heap.compact(edit self) {
   @shrink_tables()
   (new_tree, new_shapes) = @choose_new_shapes()
   @move_to_new_shapes(new_tree, new_shapes)
-  @trails = Trails {}
+  @trails = Trails {}  // They were by the old tree's ids.
   @compactions += 1
 }
 
