@@ -78,6 +78,7 @@ pub proof fn same_bytes_same_listing(
 
   // It's true of each field, since each lies inside the object.
   prove every i in 0..layout.size { holds_at(b, to, layout[i], listing[i]) } by {
+    // The field has the same bytes in both places.
     same_bytes_same_value(
       a,
       from + layout[i].offset,

@@ -417,6 +417,7 @@ pub fn Tree.settle(edit self, shape: ShapeId) {
 
   spec top = above
   for _at, below in reverse pending {
+    // Only the offsets and versions of unsettled shapes change.
     invariant @has_links_of(old self) and @has_fields_of(old self) and identical(@cache, old @cache)
     invariant above == (if _at < pending.size { pending[_at] } else { top }) and @is_settled(above)
     invariant @settled_shapes_are_right()

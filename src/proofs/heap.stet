@@ -124,6 +124,7 @@ proof fn tree_grew(slots: [Slot], before: Tree, after: Tree, memory: Arena) {
   // Its bytes haven't changed, and its version still stands for the same layout.
   prove every i in 0..slots.size { slots[i].is_sound(after, memory) } by {
     if slots[i].has_shape() {
+      // The log of widenings only grows, so an earlier layout can still be worked out.
       tree.layout_is_kept(before, after, slots[i].shape, slots[i].version)
     }
   }
