@@ -16,10 +16,9 @@
 - The deletion limit may be from 0 to 255, and counts an object's deletions over its whole life. Deleting a missing property doesn't count, and a dictionary never returns to a shape.
 - `get`, `set` and `delete` touch an object even for a missing property. `shape_of`, `property_count`, `room`, `is_outdated` and the calls for pins and weakness don't touch it.
 - Only the objects that reach a shape count toward the room that's learned there. So after two of 1,000 fields and any number of 1 field, the next one of 8 still gets room for 1,000.
-- Compacting doesn't let an object that has lost a property learn again. What it grew to before the loss still counts, as one object.
+- What an object grew to before it lost a property still counts toward learned room, as one object.
 - A weak object that loses properties in a collection may need more room afterward. If several lose properties, they do so in the order of their indexes.
 - A weak object is itself freed unless it's reachable, and then its foreign ids aren't reachable through it. Pinning one doesn't make it keep its objects.
 - Making an object weak twice is no error. The next object to use a freed one's index is neither pinned nor weak.
 - A collection puts the vacant slots in the order of rule 10 even if it frees nothing.
-- An index is retired after 65,535 objects have used it, and it goes on counting them even if its slot is given back. A retired slot is given back like any other. It stays retired, and counts as a slot again once the heap grows past it.
-- A heap has room for 2^32 objects, about as many names and shapes, 16 GiB of fields, and 4 GiB in one object. Going past either of the last two panics. Going past another stops the program, as running out of memory does.
+- An index goes on counting the objects that have used it, toward its retirement, even if its slot is given back.
