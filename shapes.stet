@@ -20,7 +20,6 @@ import ./src/fields
 import ./src/layouts {
   changed_only_within, holds_at, same_bytes_same_listing, size_of, stores, suits,
 }
-import hint
 import ./src/listings { after_delete, after_set, has_no_name_twice, value_in }
 import ./src/tree { ShapeId, Tree, Version, last_shape, latest, root }
 import ./src/values { Encoded, decode, encode }

@@ -60,14 +60,9 @@ inline fn Heap.is_learning(self, object: Object) -> Bool {
 
 // Records that an object has gained a property, and so moved from a shape to one of its children.
 fn Trails.note_transition(edit self, from: ShapeId, to: ShapeId) {
-  if to >= @departures.size { @extend_to(to) }
+  @departures.grow_to(Int(to) + 1, Departures {})
   @departures[to] = Departures { latest: nowhere, earlier: @departures[to].latest }
   @departures[from].latest = to
-}
-
-fn Trails.extend_to(edit self, shape: ShapeId) {
-  hint.no_inline()  // This is rare, and would crowd the code for every `set`.
-  @departures.grow_to(Int(shape) + 1, Departures {})
 }
 
 // Returns the room to give an object that needs a new block to enter this settled shape.
